@@ -1,0 +1,132 @@
+// The one dhow that everybody sails. Other files can only move it by `sailed`.
+import ./bay
+import ./clock { minutes_per_tick }
+import ./geometry { Bearing, Vector, bearing, toward, turn }
+import ./sail { Sheet, Side }
+import ./wind { Wind }
+
+// A knot is a nautical mile in an hour.
+pub const units_per_mile = 168.0
+pub const units_per_knot_minute = units_per_mile / 60.0
+
+// A boat whose keel is in the sand can still scrape along at this speed.
+pub const dragging_knots = 1.2
+
+// The crew needs this long to walk the yard round the front of the mast.
+pub const swing_ticks = 150
+
+// The crew can haul or ease this much of the sheet in a minute.
+pub const sheet_rate = 0.6
+
+pub type Knots = F64 where 0.0 <= it <= 20.0
+
+// A dhow changes its sail's side by wearing round: it bears away until the wind is astern, and
+// runs like that while the yard is swung over.
+pub type Rig = set | bearing_away | swinging(ticks_done: Int)
+
+// All that a skipper can ask of a boat.
+pub data Helm { course: Bearing, sheet: Sheet, wears: Bool = false }
+
+pub type Boat {
+  pub readonly place: Vector,
+  pub readonly heading: Bearing,
+  pub readonly knots: Knots,
+  pub readonly sheet: Sheet,
+  pub readonly side: Side,
+  pub readonly rig: Rig = :set,
+  pub readonly is_aground: Bool = false,
+}
+
+// A boat that's just getting under way, with its sail set for the wind.
+pub fn Boat.new(place: Vector, heading: Bearing, wind: Wind) -> Boat {
+  angle = turn(heading, wind.from)
+  side: Side = if angle > 0.0 { :port } else { :starboard }
+  Boat { place, heading, knots: 2.0, sheet: sail.best_sheet(angle.abs()), side }
+}
+
+pub fn Boat.wind_angle(self, wind: Wind) -> F64 { turn(@heading, wind.from) }
+pub fn Boat.off_wind(self, wind: Wind) -> F64 { @wind_angle(wind).abs() }
+
+// The boat as it is one tick later.
+pub fn Boat.sailed(self, helm: Helm, wind: Wind, tide: F64) -> Boat {
+  // No boat gains speed pointing straight upwind, or anywhere near it.
+  claim if @heading == wind.from { result.knots <= @knots }
+  claim if @off_wind(wind) <= sail.no_go { result.knots <= @knots }
+
+  // The sail only changes side at the end of a swing, which counts up a tick at a time from 0, and
+  // during which the boat gains no speed.
+  claim if result.side != @side { @rig is :swinging(done) and done + 1 >= swing_ticks }
+  claim if result.rig is :swinging(done) {
+    done == 0 or (@rig is :swinging(before) and done == before + 1)
+  }
+
+  claim if @rig is :swinging(_) { result.knots <= @knots }
+
+  (rig, side) = @next_rig(helm, wind)
+  (place, knots, is_aground) = @moved(@next_knots(wind), tide)
+  Boat {
+    place,
+    heading: @next_heading(helm, wind),
+    knots,
+    sheet: @next_sheet(helm),
+    side,
+    rig,
+    is_aground,
+  }
+}
+
+fn Boat.next_rig(self, helm: Helm, wind: Wind) -> (Rig, Side) {
+  match @rig {
+    :set if helm.wears => (:bearing_away, @side)
+    :bearing_away if @off_wind(wind) >= 165.0 => (:swinging(0), @side)
+    :swinging(done) if done >= swing_ticks - 1 => (:set, @side.other())
+    :swinging(done) => (:swinging(done + 1), @side)
+    else => (@rig, @side)
+  }
+}
+
+// The rudder bites better with speed, but an oar can pull round even a boat that has stopped.
+fn Boat.next_heading(self, helm: Helm, wind: Wind) -> Bearing {
+  course = if @rig == :set { helm.course } else { wind.downwind() }
+  most = (32.0 + 6.0 * min(@knots, 5.0)) * minutes_per_tick
+  bearing(@heading + turn(@heading, course).clamp(-most, most))
+}
+
+fn Boat.next_sheet(self, helm: Helm) -> Sheet {
+  most = sheet_rate * minutes_per_tick
+  sail.sheet(@sheet + (helm.sheet - @sheet).clamp(-most, most))
+}
+
+fn Boat.next_knots(self, wind: Wind) -> Knots {
+  claim if @off_wind(wind) <= sail.no_go or @rig is :swinging(_) { result <= @knots }
+
+  angle = @wind_angle(wind)
+  if angle.abs() <= sail.no_go { return slowed(@knots, 1.7) }
+  if @rig is :swinging(_) { return slowed(@knots, 0.25) }
+
+  pull = sail.trim_pull(@sheet, angle.abs()) * sail.side_pull(@side, angle)
+  settled = sail.best_speed(angle.abs(), wind.knots) * pull
+
+  // A laden hull carries its way, so it's slower to lose speed than to gather it.
+  rate = if settled > @knots { 0.7 } else { 0.35 }
+  Knots.of(geometry.blend(@knots, settled, rate * minutes_per_tick)) else @knots
+}
+
+fn slowed(knots: Knots, loss_per_minute: F64) -> Knots {
+  Knots.of(knots - loss_per_minute * minutes_per_tick) else 0.0
+}
+
+// Gives the boat's next place, the speed that the bottom leaves it, and whether it's touching.
+fn Boat.moved(self, knots: Knots, tide: F64) -> (Vector, Knots, Bool) {
+  claim result.1 <= knots
+
+  step = toward(@heading) * (knots * units_per_knot_minute * minutes_per_tick)
+  ahead = bay.kept_inside(@place + step)
+  bed = bay.bed_height(ahead)
+  if tide - bed >= bay.draft { return (ahead, knots, false) }
+
+  // Dry ground stops a boat, though one that the tide has left there can be dragged downhill.
+  if bed >= tide and bed > bay.bed_height(@place) { return (@place, 0.0, true) }
+
+  (ahead, if knots > dragging_knots { dragging_knots } else { knots }, true)
+}

@@ -1,0 +1,76 @@
+import ./geometry { at }
+
+const from_town = Wind { from: 0.0, knots: 9.0 }
+
+// This tide covers even the islands, which leaves room to try anything.
+const flood = 50.0
+
+fn held(boat: Boat, helm: Helm, ticks: Int, tide: F64 = flood) -> Boat {
+  var later = boat
+  for _ in 0..ticks { later = later.sailed(helm, from_town, tide) }
+  later
+}
+
+fn trimmed(course: Bearing) -> Helm {
+  Helm { course, sheet: sail.best_sheet(turn(course, from_town.from).abs()) }
+}
+
+fn at_full_speed(course: Bearing) -> Boat {
+  held(Boat(at(600.0, 600.0), course, from_town), trimmed(course), 900)
+}
+
+test "across a wind of nine knots, a boat settles at 6.24 knots, and covers that much ground" {
+  boat = at_full_speed(90.0)
+  expect boat.knots.is_near(6.24, 0.01)
+  miles = held(boat, trimmed(90.0), 600).place.distance_to(boat.place) / units_per_mile
+  expect miles.is_near(1.04, 0.01)
+}
+
+test "pointing straight upwind, a boat stops, however it's trimmed" {
+  boat =
+    held(at_full_speed(90.0), Helm { course: 0.0, sheet: sail.sheet(each(0.0, 0.5, 1.0)) }, 480)
+  expect boat.off_wind(from_town) < 1e-6 and boat.knots == 0.0
+}
+
+test "a boat that has stopped head to wind can bear away and sail again" {
+  stopped = held(at_full_speed(90.0), trimmed(0.0), 600)
+  expect held(stopped, trimmed(90.0), 480).knots > 5.5
+}
+
+test "a sail that's too tight or too loose is slower" {
+  boat = held(at_full_speed(110.0), Helm { course: 110.0, sheet: sail.sheet(each(0.1, 0.9)) }, 900)
+  expect boat.knots < 0.6 * at_full_speed(110.0).knots
+}
+
+test "turning through the wind leaves the sail against the mast, at about half speed" {
+  boat = held(at_full_speed(60.0), trimmed(300.0), 1200)
+  expect boat.side == :starboard
+  expect (boat.knots / at_full_speed(60.0).knots).is_near(0.55, 0.01)
+}
+
+test "wearing round takes time, and room downwind" {
+  before = at_full_speed(55.0)
+  var boat = before.sailed(Helm { ..trimmed(305.0), wears: true }, from_town, flood)
+  var ticks = 0
+  while boat.side == :starboard {
+    boat = boat.sailed(trimmed(305.0), from_town, flood)
+    ticks += 1
+    if boat.rig is :swinging(_) { expect boat.off_wind(from_town) >= 165.0 }
+  }
+
+  expect 230 < ticks < 280
+  expect boat.place.y - before.place.y > 30.0
+  expect held(boat, trimmed(305.0), 900).knots.is_near(before.knots, 0.01)
+}
+
+test "a boat drags in the shallows, stops at dry ground, and can sail off again" {
+  toward_changuu = Boat(at(60.0, 575.0), 90.0, from_town)
+  stuck = held(toward_changuu, trimmed(90.0), 1800, tide: 3.0)
+  expect stuck.is_aground and stuck.knots < 0.2
+  expect bay.bed_height(stuck.place).is_near(3.0, 0.01)
+  expect not held(stuck, trimmed(250.0), 1200, tide: 3.0).is_aground
+}
+
+test "a boat can't sail out of the picture" {
+  expect held(at_full_speed(180.0), trimmed(180.0), 3600).place.y == 984.0
+}

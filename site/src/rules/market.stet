@@ -1,0 +1,97 @@
+// The night market, where each order goes to the first boat that lands its fish.
+import ./crew { Crew }
+
+pub table Fish | title: Str | swahili: Str {
+  lobster      | "Lobster"  | "kamba"
+  kingfish     | "Kingfish" | "nguru"
+  tuna         | "Tuna"     | "jodari"
+  octopus      | "Octopus"  | "pweza"
+  snapper      | "Snapper"  | "changu"
+}
+
+// Prices are in shillings. A basket that no cook wants goes for salting, at this one.
+pub const salting_price = 2000
+
+// An order is for one basket of one kind of fish.
+pub data Order { cook: Text, fish: Fish, price: Int, filled_by: Crew? = none }
+
+// A boat's hold has one basket of each kind that's listed.
+pub data Arrival { crew: Crew, tick: Int, hold: List<Fish> }
+
+pub type Market { pub readonly orders: List<Order>, pub readonly arrivals: List<Arrival> = [] }
+  // No boat lands twice.
+  claim every later in 0..@arrivals.size {
+    every earlier in 0..later { @arrivals[earlier].crew != @arrivals[later].crew }
+  }
+  // The cooks who pay most are at the front of the queue.
+  claim every later in 0..@orders.size {
+    every earlier in 0..later { @orders[earlier].price >= @orders[later].price }
+  }
+
+pub fn Market.new(orders: [Order]) -> Market {
+  Market { orders: orders.sorted_by(order => order.price).reversed() }
+}
+
+pub fn Market.has_landed(self, crew: Crew) -> Bool {
+  @arrivals.any(arrival => arrival.crew == crew)
+}
+
+// Sells a boat's catch, unless it has landed already.
+pub fn Market.land(edit self, arrival: Arrival) {
+  spec before = old @orders
+  spec is_new = not old @has_landed(arrival.crew)
+  claim if is_new { @arrivals == old @arrivals + [arrival] } else { identical(self, old self) }
+  claim @orders.size == before.size
+
+  // An order that has been filled is never filled again, or taken away from its boat.
+  claim every i, order in before {
+    if order.filled_by is not none { @orders[i] == order }
+  }
+
+  // The boat fills an open order if it has that fish, and no open order for it is further up the
+  // queue. Every other order stays as it was.
+  claim if is_new {
+    every i, order in before {
+      if order.filled_by is none
+          and arrival.hold.has(order.fish)
+          and (every j in 0..i {
+            before[j].fish != order.fish or before[j].filled_by is not none
+          }) {
+        @orders[i] == Order { ..order, filled_by: arrival.crew }
+      } else {
+        @orders[i] == order
+      }
+    }
+  }
+
+  if @has_landed(arrival.crew) { return }
+
+  var after = List<Order>()
+  for i, order in @orders {
+    is_sold = arrival.hold.has(order.fish) and @next_order(order.fish) == i
+    after.push(if is_sold { Order { ..order, filled_by: arrival.crew } } else { order })
+  }
+
+  @orders = after
+  @arrivals.push(arrival)
+}
+
+// The position of the order that the next basket of this fish would fill.
+pub fn Market.next_order(self, fish: Fish) -> Size? {
+  @orders.find_where(order => order.fish == fish and order.filled_by is none)
+}
+
+// What became of one basket. It has no cook if it went for salting.
+pub data Sale { fish: Fish, cook: Text?, price: Int }
+
+pub fn Market.sales(self, crew: Crew) -> List<Sale> {
+  arrival = @arrivals.first_where(landed => landed.crew == crew) else return []
+  arrival.hold.map(fish => {
+    match @orders.first_where(order => order.fish == fish and order.filled_by == crew) {
+      some(order) => Sale { fish, cook: order.cook, price: order.price }
+      none => Sale { fish, cook: none, price: salting_price }
+    }
+  })
+}
+
+pub fn Market.takings(self, crew: Crew) -> Int { @sales(crew).sum(sale => sale.price) }
