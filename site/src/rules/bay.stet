@@ -7,7 +7,7 @@ pub const height = 1000.0
 
 // A boat has landed once it's this near to the end of the market's jetty.
 pub const landing = at(750.0, 322.0)
-pub const landing_radius = 44.0
+pub const landing_radius = 52.0
 
 // A dhow touches the bottom in less water than this.
 pub const draft = 0.7

@@ -6,14 +6,14 @@ import ./sail { Sheet, Side }
 import ./wind { Wind }
 
 // A knot is a nautical mile in an hour.
-pub const units_per_mile = 168.0
+pub const units_per_mile = 141.0
 pub const units_per_knot_minute = units_per_mile / 60.0
 
 // A boat whose keel is in the sand can still scrape along at this speed.
 pub const dragging_knots = 1.2
 
 // The crew needs this long to walk the yard round the front of the mast.
-pub const swing_ticks = 150
+pub const swing_ticks = 180
 
 // The crew can haul or ease this much of the sheet in a minute.
 pub const sheet_rate = 0.6

@@ -45,7 +45,7 @@ test "a sail that's too tight or too loose is slower" {
 test "turning through the wind leaves the sail against the mast, at about half speed" {
   boat = held(at_full_speed(60.0), trimmed(300.0), 1200)
   expect boat.side == :starboard
-  expect (boat.knots / at_full_speed(60.0).knots).is_near(0.55, 0.01)
+  expect (boat.knots / at_full_speed(60.0).knots).is_near(0.45, 0.01)
 }
 
 test "wearing round takes time, and room downwind" {
@@ -58,7 +58,7 @@ test "wearing round takes time, and room downwind" {
     if boat.rig is :swinging(_) { expect boat.off_wind(from_town) >= 165.0 }
   }
 
-  expect 230 < ticks < 280
+  expect 275 < ticks < 305
   expect boat.place.y - before.place.y > 30.0
   expect held(boat, trimmed(305.0), 900).knots.is_near(before.knots, 0.01)
 }

@@ -18,8 +18,8 @@ data Candidate { waypoint: Waypoint, previous: Int?, soonest_home: F64 }
 
 const leg_length = 36.0
 const cell_size = 22.0
-const fastest_units_per_minute = 18.0
-const angles_off_wind = [53.0, 66.0, 82.0, 100.0, 120.0, 142.0, 168.0]
+const fastest_units_per_minute = 15.0
+const angles_off_wind = [49.0, 63.0, 80.0, 100.0, 120.0, 142.0, 168.0]
 
 // The quickest route that can be found if the wind stays as the signs suggest. It's an A* search
 // that tries each patch of water once with the sail on each side. The boat's own place is left out.
@@ -87,7 +87,7 @@ fn onward(from: Waypoint, outlook: Outlook) -> List<Waypoint> {
   }
 
   homeward = from.place.bearing_to(bay.landing)
-  if turn(homeward, wind.from).abs() > 45.0 { found.push(after_leg(from, homeward, wind)) }
+  if turn(homeward, wind.from).abs() > 43.0 { found.push(after_leg(from, homeward, wind)) }
 
   // Boats tend to run behind their plans, so this allows for a little more of the ebb.
   tide = bay.tide(outlook.high_water, geometry.blend(outlook.minute, from.minute, 1.15) + 3.0)
@@ -118,7 +118,7 @@ fn turning_delay(old_angle: F64, new_angle: F64) -> F64 {
 
 fn after_wearing(from: Waypoint, wind: Wind) -> Waypoint {
   bearing_away = turn(from.heading, wind.downwind())
-  arc = toward(from.heading + bearing_away / 2.0) * (bearing_away.abs() / 5.5)
+  arc = toward(from.heading + bearing_away / 2.0) * (bearing_away.abs() / 6.5)
   run = sail.best_speed(180.0, wind.knots) * boat.units_per_knot_minute
     * clock.minutes(boat.swing_ticks)
   Waypoint {

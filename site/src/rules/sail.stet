@@ -3,10 +3,10 @@
 import ./geometry { blend, ramp }
 
 // Nearer to the wind than this, the sail only flaps.
-pub const no_go = 38.0
+pub const no_go = 35.0
 
 // The share of its pull that a sail keeps when the wind presses it against the mast.
-pub const backed_pull = 0.55
+pub const backed_pull = 0.45
 
 // How far the sail is let out: 0 is hauled tight, and 1 is eased all the way.
 pub type Sheet = F64 where 0.0 <= it <= 1.0
@@ -27,9 +27,9 @@ pub fn Side.sign(self) -> F64 {
 // The share of its best speed that a dhow makes, at each angle off the wind.
 const polar = [
   (no_go, 0.0),
-  (46.0, 0.5),
-  (55.0, 0.72),
-  (70.0, 0.87),
+  (42.0, 0.56),
+  (50.0, 0.78),
+  (68.0, 0.9),
   (90.0, 0.96),
   (120.0, 1.0),
   (150.0, 0.92),

@@ -54,7 +54,7 @@ pub fn Weather.wind_at(self, place: Vector, minute: F64) -> Wind {
   }
 }
 
-const front_units_per_minute = 11.0
+const front_units_per_minute = 11.5
 const minutes_to_turn = 36.0
 
 // How far the land breeze has taken over at a place, from 0 to 1.

@@ -1,0 +1,70 @@
+import random
+import ./geometry { at }
+
+// The player's boat heads for the corner and stays there.
+fn left_to_rivals(number: Int) -> Race {
+  var race = Race(Evening(number))
+  while race.market.arrivals.size < 3 and not race.is_over() {
+    race.advance(Helm { course: 180.0, sheet: 1.0 })
+  }
+
+  race
+}
+
+test "every rival gets home well before the market closes, with hardly a scrape" {
+  set_time_limit(120s)
+  race = left_to_rivals(each(1..=40))
+  expect race.market.arrivals.size == 3 and race.minute() < 170.0
+  expect race.entrants[1..].all(rival => rival.log.ticks_aground < 5 * 60)
+}
+
+test "a boat lands at the tick when it reaches the jetty, and then stays there" {
+  race = left_to_rivals(3)
+  for arrival in race.market.arrivals {
+    rival = race.entrant(arrival.crew)
+    expect rival.crew == arrival.crew and rival.hold == arrival.hold
+    expect 51.5 < to_go(rival) <= 52.0
+    expect rival.log.track.last() == logbook.Fix { tick: arrival.tick, place: rival.boat.place }
+  }
+}
+
+test "of two boats that arrive together, the one that's further in sells first" {
+  var race = Race(Evening(1))
+  breeze = race.wind_at(bay.landing)
+  race.entrants[0].boat = Boat(bay.landing + at(0.0, 30.0), 0.0, breeze)
+  race.entrants[2].boat = Boat(bay.landing + at(0.0, 20.0), 0.0, breeze)
+  race.advance(Helm { course: 0.0, sheet: 1.0 })
+  expect race.market.arrivals.map(arrival => arrival.crew) == [:bahati, :upepo]
+}
+
+test "the race ends when the market closes, even with a boat still at sea" {
+  var race = left_to_rivals(1)
+  expect not race.is_over()
+  for _ in 0..clock.closing_tick { race.advance(Helm { course: 180.0, sheet: 1.0 }) }
+  expect race.is_over() and race.tick == clock.closing_tick
+  expect race.market.takings(player) == 0
+}
+
+test "each grill adds its plume at the tick when it's lit" {
+  var race = Race(Evening(2))
+  n = each(1..10)
+  race.tick = race.evening.grills[n].lit_at - 1
+  expect race.signs(race.entrant(player).boat).plumes.size == n
+  race.tick += 1
+  expect race.signs(race.entrant(player).boat).plumes[n].place == race.evening.grills[n].place
+}
+
+test "whatever the order of arrival, an earlier boat earns more" (number: Int, seed: Int) {
+  tonight = Evening(number)
+  var entries = copy tonight.entries, stalls = Market(tonight.orders), rng = random.new(seed)
+  rng.shuffle(edit entries)
+  for tick, entry in entries {
+    stalls.land(Arrival { crew: entry.crew, tick, hold: entry.hold })
+  }
+
+  for i in 1..4 {
+    expect stalls.takings(entries[i - 1].crew) > stalls.takings(entries[i].crew)
+  }
+
+  expect stalls.orders.all(order => order.filled_by is not none)
+}
