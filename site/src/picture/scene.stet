@@ -1,5 +1,6 @@
 // The bay as it looks at one moment of a race, drawn from back to front.
 import browser
+import ../rules/crew { player }
 import ../rules/geometry { Vector, at }
 import ../rules/race { Race }
 import ./camera { Camera }
@@ -7,6 +8,8 @@ import ./light { Light }
 import ./paint { Pen }
 import ./sea
 import ./sky
+import ./smoke
+import ./town
 
 pub fn size_of(canvas: HTMLCanvasElement) -> Vector {
   at(F64(max(1, canvas.client_width)), F64(max(1, canvas.client_height)))
@@ -31,4 +34,7 @@ pub fn draw(pen: Pen, camera: Camera, race: Race, seconds: F64) {
   light = Light(race.minute(), seconds)
   sea.draw(pen, camera, light, race.tide())
   sky.draw(pen, camera, light)
+  town.draw(pen, light)
+  for plume in race.signs(race.entrant(player).boat).plumes { smoke.draw_plume(pen, light, plume) }
+  for grill in race.evening.grills { smoke.draw_grill(pen, light, grill, race.tick) }
 }
