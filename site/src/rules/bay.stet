@@ -11,7 +11,7 @@ pub const landing_radius = 52.0
 
 // A dhow touches the bottom in less water than this.
 pub const draft = 0.7
-pub const low_water = 1.0
+pub const low_water = 0.9
 
 pub type Ground = sand | coral | island
 
@@ -45,8 +45,8 @@ pub const shoals: List<Shoal> = [
   shoal(:coral, at(478.0, 752.0), at(100.0, 56.0), 30.0, 4.2, name: "Fungu Reef"),
   shoal(:sand, at(1135.0, 675.0), at(120.0, 56.0), -40.0, 2.4),
   shoal(:coral, at(1035.0, 765.0), at(92.0, 56.0), -35.0, 4.3, name: "Murogo Reef"),
-  shoal(:sand, at(545.0, 485.0), at(108.0, 54.0), 30.0, 2.1, name: "Pange Bank"),
-  shoal(:sand, at(975.0, 490.0), at(100.0, 52.0), -25.0, 2.0, name: "Nyange Bank"),
+  shoal(:sand, at(545.0, 485.0), at(108.0, 54.0), 30.0, 2.3, name: "Pange Bank"),
+  shoal(:sand, at(975.0, 490.0), at(100.0, 52.0), -25.0, 2.25, name: "Nyange Bank"),
   shoal(:coral, at(765.0, 622.0), at(84.0, 46.0), 8.0, 2.9, name: "Kisiki"),
   shoal(:coral, at(60.0, 715.0), at(70.0, 40.0), -15.0, 3.4),
   shoal(:coral, at(1445.0, 725.0), at(66.0, 40.0), 20.0, 3.3),
@@ -108,7 +108,7 @@ pub fn bed_height(place: Vector) -> F64 {
 
 // The ebb has already begun when the boats set off.
 pub fn tide(high_water: F64, minute: F64) -> F64 {
-  blend(high_water, low_water, ramp(minute, -25.0, 150.0))
+  blend(high_water, low_water, ramp(minute, -22.0, 115.0))
 }
 
 // The nearest place that's in the picture, which no boat may leave.
