@@ -1,9 +1,11 @@
 // The bay as it looks at one moment of a race, drawn from back to front.
 import browser
-import ../rules/crew { player }
+import ../rules/crew { Crew, player }
 import ../rules/geometry { Vector, at }
 import ../rules/race { Race }
 import ./camera { Camera }
+import ./dhow
+import ./marks
 import ./light { Light }
 import ./paint { Pen }
 import ./sea
@@ -34,7 +36,25 @@ pub fn draw(pen: Pen, camera: Camera, race: Race, seconds: F64) {
   light = Light(race.minute(), seconds)
   sea.draw(pen, camera, light, race.tide())
   sky.draw(pen, camera, light)
+  marks.draw_landing(pen, seconds)
   town.draw(pen, light)
   for plume in race.signs(race.entrant(player).boat).plumes { smoke.draw_plume(pen, light, plume) }
   for grill in race.evening.grills { smoke.draw_grill(pen, light, grill, race.tick) }
+  draw_fleet(pen, light, race)
+}
+
+fn draw_fleet(pen: Pen, light: Light, race: Race) {
+  for entrant in race.entrants { dhow.draw_wake(pen, entrant.log.track, race.tick) }
+
+  own = race.entrant(player)
+  if not race.market.has_landed(player) {
+    marks.draw_helm(pen, own, race.signs(own.boat).pennant.wind)
+  }
+
+  var farthest_first: List<Crew> = copy Crew.all
+  farthest_first.sort_with((a, b) => race.entrant(a).boat.place.y < race.entrant(b).boat.place.y)
+  for each_crew in farthest_first {
+    boat = race.entrant(each_crew).boat
+    dhow.draw(pen, light, boat, race.signs(boat).pennant.wind, each_crew.color)
+  }
 }
