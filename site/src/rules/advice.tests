@@ -1,0 +1,25 @@
+import ./geometry { at, bearing }
+
+const abeam = Wind { from: 0.0, knots: 9.0 }
+
+test "as the wind goes round a boat that does nothing, the mate names each trouble" {
+  (from, expected) = each(
+    (0.0, Advice.drawing),
+    (40.0, Advice.too_loose),
+    (90.0, Advice.in_irons),
+    (180.0, Advice.backed),
+    (300.0, Advice.too_tight),
+  )
+  dhow = Boat(at(700.0, 450.0), 90.0, abeam)
+  expect for_boat(dhow, Wind { from: bearing(from), knots: 9.0 }, 3.0) == expected
+}
+
+test "the mate warns of a bank only once the tide has made it a danger" {
+  near_pange = Boat(at(490.0, 485.0), 90.0, abeam)
+  expect for_boat(near_pange, abeam, 3.2) == :drawing
+  expect for_boat(near_pange, abeam, 2.2) == :surf_ahead
+}
+
+test "the mate calls back a boat at the edge of the picture" {
+  expect for_boat(Boat(at(1484.0, 900.0), 90.0, abeam), abeam, 3.0) == :leaving
+}

@@ -1,0 +1,48 @@
+// Turns what the player is holding into a Helm for each tick.
+import ./boat { Boat, Helm }
+import ./clock { minutes_per_tick }
+import ./geometry { Vector, bearing, turn }
+import ./sail
+import ./wind { Wind }
+
+pub type Control = to_port | to_starboard | haul | ease
+
+pub type Tiller { pub readonly helm: Helm, held: Set<Control> = Set() }
+
+pub fn Tiller.new(helm: Helm) -> Tiller { Tiller { helm } }
+
+pub fn Tiller.hold(edit self, control: Control) { @held.add(control) }
+pub fn Tiller.release(edit self, control: Control) { @held.swap_remove(control) }
+pub fn Tiller.release_all(edit self) { @held = Set() }
+pub fn Tiller.set_sheet(edit self, share: F64) { @helm.sheet = sail.sheet(share) }
+
+pub fn Tiller.steer_for(edit self, dhow: Boat, place: Vector) {
+  @helm.course = dhow.place.bearing_to(place)
+}
+
+// The boat should come out of a wear with its sail drawing. So a course that suits the sail's
+// present side is swapped for its mirror image across the wind.
+pub fn Tiller.order_wear(edit self, dhow: Boat, wind: Wind) {
+  if @helm.wears or dhow.rig != :set { return }
+
+  @helm.wears = true
+  angle = turn(@helm.course, wind.from)
+  if angle * dhow.side.sign() < 0.0 { @helm.course = bearing(wind.from + angle) }
+}
+
+pub fn Tiller.next_helm(edit self, dhow: Boat) -> Helm {
+  steering = @push(:to_starboard) - @push(:to_port)
+
+  // The crew has the boat during a wear, and the keys then choose the course that follows it.
+  if steering != 0.0 {
+    @helm.course =
+      bearing((if dhow.rig == :set { dhow.heading } else { @helm.course }) + 1.5 * steering)
+  }
+
+  @set_sheet(@helm.sheet + (@push(:ease) - @push(:haul)) * boat.sheet_rate * minutes_per_tick)
+  replace(edit @helm, Helm { ..@helm, wears: false })
+}
+
+fn Tiller.push(self, control: Control) -> F64 {
+  if @held.has(control) { 1.0 } else { 0.0 }
+}

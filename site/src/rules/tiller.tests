@@ -1,0 +1,29 @@
+import ./geometry { at }
+
+const breeze = Wind { from: 10.0, knots: 9.0 }
+const reaching = Boat(at(700.0, 500.0), 70.0, breeze)
+
+fn steady() -> Tiller { Tiller(Helm { course: 70.0, sheet: 0.5 }) }
+
+test "a wear mirrors the course across the wind, once, however often it's ordered" {
+  var tiller = steady()
+  for _ in 0..each(1, 2) { tiller.order_wear(reaching, breeze) }
+  expect tiller.next_helm(reaching) == Helm { course: 310.0, sheet: 0.5, wears: true }
+  expect not tiller.next_helm(reaching).wears
+}
+
+test "a wear keeps a course that needs the sail on its other side" {
+  var tiller = steady()
+  tiller.steer_for(reaching, at(0.0, 500.0))
+  tiller.order_wear(reaching, breeze)
+  expect tiller.helm.course == 270.0
+}
+
+test "opposite controls cancel, and the one that's still held then takes over" {
+  var tiller = steady()
+  for control in Control.all { tiller.hold(control) }
+  expect tiller.next_helm(reaching) == steady().helm
+  tiller.release(:to_starboard)
+  tiller.release(:ease)
+  expect tiller.next_helm(reaching) == Helm { course: 68.5, sheet: 0.49 }
+}
