@@ -1,6 +1,90 @@
 @import "stet/look";
 
-/* The build works out the page's colors from this one. `stet doc PAGE-PARTS.look` has the other settings, and the classes. */
-@palette { color: #2a5bd7 }
+@palette { color: #ffc94d; gray: cool }
 
-.bay { display: block; width: 100%; height: 100dvh }
+:root {
+  --font-heading: "Iowan Old Style", "Palatino Linotype", Palatino, Georgia, serif;
+  color-scheme: dark;
+}
+
+main.dark {
+  --background: #12152e;
+  --card: #1d2143;
+  --popover: #1d2143;
+  --muted: #272c55;
+  --border: #353b68;
+  --foreground: #fbf1df;
+  --muted-foreground: #b4b6d6;
+}
+
+body { margin: 0; background: #12152e }
+main { color: var(--foreground); background: var(--background) }
+button:not(.primary, .ghost, .plain, th *) { background: var(--muted) }
+h1, h2, h3, p, dl, dd { margin: 0 }
+
+/* The race: the bay fills the window, beside one narrow panel. */
+.voyage { display: grid; grid-template: minmax(0, 1fr) / minmax(0, 1fr) 19.5rem; height: 100dvh }
+.stage { position: relative; user-select: none }
+.bay { position: absolute; width: 100%; height: 100%; touch-action: none; cursor: crosshair }
+.zoom { position: absolute; right: 0.6rem; bottom: 0.6rem; background: var(--card) }
+
+.callout {
+  position: absolute;
+  inset: 0.8rem 0.6rem auto;
+  display: flex;
+  align-items: center;
+  gap: 1rem;
+  width: fit-content;
+  margin-inline: auto;
+  padding: 0.5rem 1rem;
+  border-radius: 0.9rem;
+  background: rgb(18 21 46 / 0.78);
+  font-size: 1.05rem;
+  pointer-events: none;
+  transition: background 0.2s;
+}
+.callout.urgent { background: #a92f26 }
+.callout button { flex: none; pointer-events: auto }
+
+aside { display: flex; flex-direction: column; gap: 0.9rem; padding: 1rem; overflow-y: auto }
+aside > header { display: flex; align-items: center; gap: 0.8rem }
+aside h1 { font-size: 1.35rem }
+aside h2 { font-size: 1.15rem }
+#grills, .yard, .hint { color: var(--muted-foreground); font-size: 0.8rem }
+[role="timer"] { margin-left: auto; font-size: 1.5rem; font-variant-numeric: tabular-nums }
+
+.helm {
+  display: grid;
+  grid-template-columns: 1fr 6.2rem;
+  align-items: center;
+  gap: 0.6rem;
+  padding: 0.8rem;
+  border-radius: 0.8rem;
+  background: var(--card);
+}
+.instruments { grid-column: 1 / -1; display: grid; grid-template-columns: repeat(4, 1fr); gap: 0 }
+.instruments dt { color: var(--muted-foreground); font-size: 0.75rem; font-weight: 400 }
+.instruments dd { font-size: 1rem; font-weight: 600; font-variant-numeric: tabular-nums }
+.yard { text-align: right }
+
+/* The slider's own track is hidden, so that the one with the green band shows through. */
+.trim { grid-column: 1 / -1; position: relative }
+.trim-track { position: absolute; inset: 0.6rem 5px auto; height: 0.8rem; border-radius: 1rem; background: var(--background) }
+.trim-band { position: absolute; inset-block: 0; border-radius: 1rem; background: #3ecf8e }
+.trim input { position: relative; display: block; width: 100%; height: 2rem; margin: 0; appearance: none; background: none; opacity: 1; touch-action: none }
+.trim input::-webkit-slider-runnable-track { height: 1.7rem; background: none }
+.trim input::-moz-range-track { background: none }
+.trim input::-webkit-slider-thumb { appearance: none; width: 10px; height: 1.7rem; margin: 0; border: 0; border-radius: 5px; background: var(--foreground) }
+.trim input::-moz-range-thumb { width: 10px; height: 1.7rem; border: 0; border-radius: 5px; background: var(--foreground) }
+.trim-ends { display: flex; justify-content: space-between; color: var(--muted-foreground); font-size: 0.75rem }
+
+.lessons { display: grid; gap: 0.8rem; margin: 1rem 0; padding: 0; list-style: none }
+.lessons li { display: flex; gap: 0.7rem; margin: 0 }
+.lessons svg { flex: none; width: 1.3rem; height: 1.3rem; margin-top: 0.1rem }
+.lessons svg, .lessons b { color: #ffc94d }
+
+@media (max-aspect-ratio: 1) {
+  .voyage { grid-template: minmax(16rem, calc(100dvh - 16rem)) auto / minmax(0, 1fr); height: auto }
+  .callout { font-size: 0.9rem }
+  aside { gap: 0.6rem; padding: 0.6rem 0.8rem }
+}

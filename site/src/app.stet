@@ -1,22 +1,63 @@
-import browser
-import ./picture/camera
-import ./picture/scene
-import ./rules/evening { Evening }
-import ./rules/race { Race }
-
-var tonight = Race(Evening(1))
-
-fn animate(canvas: HTMLCanvasElement) {
-  loop {
-    now = await Window.next_frame()
-    lens = camera.whole_bay(scene.size_of(canvas))
-    pen = scene.pen_for(canvas, lens, window.device_pixel_ratio) else return
-    scene.draw(pen, lens, @tonight, now / 1000.0)
-  }
-}
+// Fish for the Evening Grills: race a dhow home to a Zanzibar night market.
+import icons { Icon }
+import ./game
+import ./keys
+import ./rules/clock
+import ./views/bay_view { Bay }
+import ./views/helm_panel { HelmPanel }
+import ./views/help { Paused }
 
 view Page() {
-  <main>
-    <canvas class="bay" role="img" aria-label="The bay" on.mount={await animate(element)}></canvas>
+  <main class="dark" on.keydown={keys.press(event)} on.keyup={keys.release(event)}>
+    <Voyage/>
   </main>
+}
+
+view Voyage() {
+  <div class="voyage">
+    <div class="stage">
+      <Bay/>
+      <Callout/>
+    </div>
+    <aside>
+      <Heading/>
+      <HelmPanel/>
+    </aside>
+    if game.phase == :paused { <Paused/> }
+  </div>
+}
+
+view Heading() {
+  <header>
+    <div>
+      <h1>"Evening {game.tonight.evening.number}"</h1>
+      <p id="grills">
+        "{game.tonight.lit_grills().size} of {game.tonight.evening.grills.size} grills lit"
+      </p>
+    </div>
+    <p role="timer" aria-label="Time of day">{clock.time_of_day(game.tonight.tick)}</p>
+    <button
+      class="icon"
+      aria-label="Pause"
+      title="Pause (P)"
+      disabled={not game.is_sailing}
+      on.click={game.pause()}
+    >
+      <Icon name={icons.pause}/>
+    </button>
+  </header>
+}
+
+view Callout() {
+  <div class="callout" class.urgent={game.is_sailing and game.mate.is_urgent}>
+    <p role="status">
+      match game.phase {
+        :ready => "Yours is the gold dhow. Race her to the ring at the jetty."
+        else => "{game.mate.words}"
+      }
+    </p>
+    if game.phase == :ready {
+      <button class="primary" autofocus on.click={game.sail_on()}>"Cast off"</button>
+    }
+  </div>
 }

@@ -1,10 +1,105 @@
-import test_tabs { open_tab, role, wait }
+import test_tabs { wait }
+import ./helpers { at_the_start, reading, text_of, the_bay, under_way }
 
-test "the bay has blue water and a green island" with test_tabs {
-  tab = open_tab("/")
-  tab.resize(1500, 1000)
-  wait(100ms)
-  water = tab.color_at(role(:img, "The bay"), 750.0, 480.0)
-  island = tab.color_at(role(:img, "The bay"), 255.0, 575.0)
-  expect water.b > water.g and island.g > island.b
+with test_tabs
+
+test "the clock waits for the player to cast off, and then runs at a minute a second" {
+  tab = at_the_start()
+  wait(3s)
+  expect text_of(tab, "[role=timer]") == "17:30"
+  tab.press("space")
+  wait(3600ms)
+  expect text_of(tab, "[role=timer]") == "17:33"
+  expect tab.is_visible("She's drawing well. Watch the smoke.")
+}
+
+test "the boat turns while a key is held, and then keeps her heading" {
+  tab = under_way()
+  wait(1s)
+  before = reading(tab, "off-wind")
+  tab.key_down("right")
+  wait(500ms)
+  tab.key_up("right")
+  wait(2s)
+
+  // The wind is on the left, and she turns at about 60 degrees a second.
+  expect 26.0 <= reading(tab, "off-wind") - before <= 34.0
+}
+
+test "steered at the wind by the pointer, the boat stops and the mate says why" {
+  tab = under_way()
+  tab.point_at(the_bay(), 1305.0, 985.0)
+  tab.pointer_down()
+  tab.pointer_up()
+
+  // A pointer that's only passing over the water doesn't steer.
+  tab.point_at(the_bay(), 700.0, 400.0)
+  wait(7s)
+  expect reading(tab, "off-wind") < 10.0 and text_of(tab, "#speed") == "0.0 kn"
+  expect tab.is_visible("Too near the wind! Steer out of the red wedge.")
+}
+
+test "the keys and the slider both trim the sail, and bad trim costs speed" {
+  tab = under_way()
+  wait(4s)
+  trimmed = reading(tab, "speed")
+  tab.key_down("up")
+  wait(4s)
+  tab.key_up("up")
+  expect tab.value("Sheet") == "0" and reading(tab, "speed") < trimmed - 1.5
+  expect tab.is_visible("The sail is too tight. Ease it out ↓")
+  tab.type("Sheet", "100")
+  wait(2s)
+  expect tab.is_visible("The sail is spilling wind. Haul it in ↑")
+}
+
+test "wearing round takes time, and pressing again meanwhile doesn't undo it" {
+  tab = under_way()
+  tab.press("space")
+  wait(3s)
+  tab.press("space")
+  expect tab.is_visible("Sail to starboard") and tab.is_disabled("Wear round")
+  wait(2s)
+  expect tab.is_visible("Sail to port") and tab.is_enabled("Wear round")
+  wait(6s)
+  expect tab.is_visible("Sail to port")
+}
+
+test "a pause stops the clock, and lets go of the keys" {
+  tab = under_way()
+  wait(1500ms)
+  before = reading(tab, "off-wind")
+  tab.key_down("right")
+  tab.press("p")
+  wait(5s)
+  tab.click("Sail on")
+  expect text_of(tab, "[role=timer]") == "17:31"
+  wait(1500ms)
+  expect reading(tab, "off-wind").is_near(before, 2.0)
+}
+
+test "leaving the tab pauses the race, which can then be started over" {
+  tab = under_way()
+  wait(2s)
+  tab.hide()
+  tab.show()
+  tab.click("Start over")
+  expect text_of(tab, "[role=timer]") == "17:30" and tab.is_focused("Cast off")
+}
+
+test "the tide falls and uncovers a bank, while the grills are lit and their smoke turns seaward" {
+  set_time_limit(120s)
+  tab = under_way()
+  wait(500ms)
+  expect text_of(tab, "#grills") == "1 of 10 grills lit" and text_of(tab, "#tide") == "3.5 m"
+  covered = tab.color_at(the_bay(), 365.0, 660.0)
+  expect covered.b > covered.r + 50
+
+  wait(60s)
+  expect text_of(tab, "#grills") == "10 of 10 grills lit" and text_of(tab, "#tide") == "1.9 m"
+  dry = tab.color_at(the_bay(), 365.0, 660.0)
+  expect dry.r > dry.b + 20
+
+  // Juma's grill is at 320 across, and the land breeze is blowing straight down the picture.
+  expect tab.color_at(the_bay(), 322.0, 350.0).r > tab.color_at(the_bay(), 360.0, 350.0).r + 50
 }

@@ -12,7 +12,7 @@ pub table Advice | is_urgent: Bool | words: Str {
   leaving        | true            | "That's the open sea. Turn back for the market!"
   in_irons       | true            | "Too near the wind! Steer out of the red wedge."
   surf_ahead     | true            | "Surf ahead! Keep outside the white line."
-  backed         | true            | "The sail is against the mast. Wear round!"
+  backed         | true            | "The sail is against the mast. Wear round, if there's room."
   too_tight      | false           | "The sail is too tight. Ease it out ↓"
   too_loose      | false           | "The sail is spilling wind. Haul it in ↑"
   drawing        | false           | "She's drawing well. Watch the smoke."

@@ -1,0 +1,66 @@
+// The page's state: the race that's on, and what the player is doing about it.
+import ./rules/advice
+import ./rules/clock
+import ./rules/crew { player }
+import ./rules/evening { Evening }
+import ./rules/geometry { Vector }
+import ./rules/race { Race }
+import ./rules/tiller { Control, Tiller }
+
+pub type Phase = ready | sailing | paused
+
+pub var phase = Phase.ready
+pub var tonight = Race(Evening(1))
+pub var hands = Tiller(@tonight.entrant(player).helm)
+
+pub live dhow = @tonight.entrant(player).boat
+pub live breeze = @tonight.signs(@dhow).pennant.wind
+pub live mate = advice.for_boat(@dhow, @breeze, @tonight.tide())
+pub live is_sailing = @phase == :sailing
+
+pub fn prepare(number: Int) {
+  @tonight = Race(Evening(number))
+  @hands = Tiller(@tonight.entrant(player).helm)
+  @phase = :ready
+}
+
+pub fn sail_on() { @phase = :sailing }
+
+pub fn pause() {
+  @hands.release_all()
+  if @is_sailing { @phase = :paused }
+}
+
+pub fn hold(control: Control) { @hands.hold(control) }
+pub fn release(control: Control) { @hands.release(control) }
+pub fn set_sheet(share: F64) { @hands.set_sheet(share) }
+pub fn steer_for(place: Vector) { @hands.steer_for(@dhow, place) }
+pub fn wear_round() { @hands.order_wear(@dhow, @breeze) }
+
+task keep_time {
+  run while @is_sailing
+
+  var last_frame = await Window.next_frame()
+  var ticks_due = 0.0
+  loop {
+    now = await Window.next_frame()
+
+    // A hidden tab gets no frames, so a long gap counts as a short one.
+    ticks_due += min(now - last_frame, 250.0) * F64(clock.ticks_per_minute) / 1000.0
+    last_frame = now
+
+    // Rounding to the nearest tick keeps a jittery 60 Hz screen at one tick to a frame.
+    while ticks_due >= 0.5 {
+      @tonight.advance(@hands.next_helm(@dhow))
+      ticks_due -= 1.0
+    }
+  }
+}
+
+// A key that's let go in another window is never reported.
+task pause_when_away {
+  loop {
+    await Window.wait_for(["blur"])
+    pause()
+  }
+}

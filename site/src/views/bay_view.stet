@@ -1,0 +1,73 @@
+// The canvas that the race is drawn on, and steering by pointing at it.
+import browser
+import icons { Icon }
+import ../game
+import ../picture/camera { Camera }
+import ../picture/scene
+import ../rules/geometry { Vector, at }
+
+// While a button or a finger is down, this is where it is, in pixels.
+var pointer: Vector? = none
+var is_cramped = false
+var shows_whole_bay = false
+
+fn lens(size: Vector) -> Camera {
+  if @shows_whole_bay { camera.whole_bay(size) } else { camera.following(size, game.dhow.place) }
+}
+
+fn point(event: PointerEvent) {
+  if game.phase is not (:ready | :sailing) { return }
+
+  @pointer = at(event.x, event.y)
+  follow_pointer(at(event.width, event.height))
+}
+
+fn follow_pointer(size: Vector) {
+  if @pointer is some(pixel) { game.steer_for(lens(size).place_at(pixel)) }
+}
+
+task drop_pointer {
+  restart on game.phase
+
+  @pointer = none
+}
+
+fn animate(canvas: HTMLCanvasElement) {
+  loop {
+    now = await Window.next_frame()
+    size = scene.size_of(canvas)
+    @is_cramped = camera.is_cramped(size)
+    follow_pointer(size)
+    pen = scene.pen_for(canvas, lens(size), min(window.device_pixel_ratio, 2.0)) else return
+    seconds = if Window.matches_media("(prefers-reduced-motion: reduce)") {
+      0.0
+    } else {
+      now / 1000.0
+    }
+
+    scene.draw(pen, lens(size), game.tonight, seconds)
+  }
+}
+
+pub view Bay() {
+  <canvas
+    class="bay"
+    role="img"
+    aria-label="The bay"
+    on.pointerdown={if event.button == 0 { point(event) }}
+    on.pointermove={if @pointer is not none { point(event) }}
+    on.pointerup={@pointer = none}
+    on.pointercancel={@pointer = none}
+    on.mount={await animate(element)}
+  ></canvas>
+  if @is_cramped {
+    <button
+      class="icon zoom"
+      aria-label="Show the whole bay"
+      aria-pressed={@shows_whole_bay}
+      on.click={@shows_whole_bay = not @shows_whole_bay}
+    >
+      <Icon name={icons.map}/>
+    </button>
+  }
+}

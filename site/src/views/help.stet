@@ -1,0 +1,47 @@
+// How to sail, which is shown while the race is paused.
+import icons { Icon }
+import widgets/dialog
+import ../game
+
+pub view Lessons() {
+  <ul class="lessons">
+    <li>
+      <Icon name={icons.sailboat}/>
+      <p>
+        <b>"Steer"</b>
+        " with ← →, or press on the water. "
+        <b>"Trim"</b>
+        " with ↑ ↓ or the slider, to keep it in the green."
+      </p>
+    </li>
+    <li>
+      <Icon name={icons.flame}/>
+      <p>
+        <b>"Read the smoke."</b>
+        " It streams downwind, further in more breeze. The wind turns ashore first, and you can't sail straight into it."
+      </p>
+    </li>
+    <li>
+      <Icon name={icons.refresh_cw}/>
+      <p>
+        <b>"Wear round"</b>
+        " with Space or the button, to change the sail's side. The boat loops downwind to do it, so leave room."
+      </p>
+    </li>
+    <li>
+      <Icon name={icons.anchor}/>
+      <p><b>"Mind the ebb."</b>" Pale water is a shortcut until the white surf reaches it."</p>
+    </li>
+  </ul>
+}
+
+pub view Paused() {
+  <dialog.Dialog class="paused" aria-label="Paused" on.close={game.sail_on()}>
+    <h2>"Paused"</h2>
+    <Lessons/>
+    <div class="row">
+      <button class="primary" autofocus on.click={game.sail_on()}>"Sail on"</button>
+      <button on.click={game.prepare(game.tonight.evening.number)}>"Start over"</button>
+    </div>
+  </dialog.Dialog>
+}
