@@ -15,9 +15,9 @@ test "as the wind goes round a boat that does nothing, the mate names each troub
 }
 
 test "the mate warns of a bank only once the tide has made it a danger" {
-  near_pange = Boat(at(490.0, 485.0), 90.0, abeam)
-  expect for_boat(near_pange, abeam, 3.2) == :drawing
-  expect for_boat(near_pange, abeam, 2.2) == :surf_ahead
+  near_nyange = Boat(at(910.0, 510.0), 90.0, abeam)
+  expect for_boat(near_nyange, abeam, 3.7) == :drawing
+  expect for_boat(near_nyange, abeam, 2.7) == :surf_ahead
 }
 
 test "the mate calls back a boat at the edge of the picture" {

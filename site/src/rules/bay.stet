@@ -43,11 +43,12 @@ pub const shoals: List<Shoal> = [
   shoal(:island, at(760.0, 835.0), at(115.0, 58.0), -5.0, 7.0, name: "Nakupenda"),
   shoal(:sand, at(365.0, 660.0), at(125.0, 58.0), 40.0, 2.5),
   shoal(:coral, at(478.0, 752.0), at(100.0, 56.0), 30.0, 4.2, name: "Fungu Reef"),
-  shoal(:sand, at(1135.0, 675.0), at(120.0, 56.0), -40.0, 2.4),
-  shoal(:coral, at(1035.0, 765.0), at(92.0, 56.0), -35.0, 4.3, name: "Murogo Reef"),
-  shoal(:sand, at(545.0, 485.0), at(108.0, 54.0), 30.0, 2.3, name: "Pange Bank"),
-  shoal(:sand, at(975.0, 490.0), at(100.0, 52.0), -25.0, 2.25, name: "Nyange Bank"),
+  shoal(:sand, at(1015.0, 775.0), at(112.0, 56.0), -30.0, 2.4),
+  shoal(:coral, at(1128.0, 700.0), at(84.0, 52.0), -40.0, 5.0, name: "Murogo Reef"),
+  shoal(:coral, at(520.0, 520.0), at(100.0, 50.0), 40.0, 4.4, name: "Pange Reef"),
+  shoal(:sand, at(965.0, 510.0), at(100.0, 52.0), -35.0, 2.9, name: "Nyange Bank"),
   shoal(:coral, at(765.0, 622.0), at(84.0, 46.0), 8.0, 2.9, name: "Kisiki"),
+  shoal(:sand, at(640.0, 600.0), at(92.0, 44.0), 18.0, 2.0),
   shoal(:coral, at(60.0, 715.0), at(70.0, 40.0), -15.0, 3.4),
   shoal(:coral, at(1445.0, 725.0), at(66.0, 40.0), 20.0, 3.3),
   shoal(:coral, at(505.0, 960.0), at(72.0, 36.0), -10.0, 3.1),

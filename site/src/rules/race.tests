@@ -68,3 +68,16 @@ test "whatever the order of arrival, an earlier boat earns more" (number: Int, s
 
   expect stalls.orders.all(order => order.filled_by is not none)
 }
+
+test "a boat that only holds its first course meets a reef on nearly every evening" {
+  set_time_limit(120s)
+  var clear_runs = 0
+  for number in 1..=20 {
+    var race = Race(Evening(number))
+    helm = copy race.entrant(player).helm
+    while race.minute() < 70.0 and not race.entrant(player).boat.is_aground { race.advance(helm) }
+    if not race.entrant(player).boat.is_aground { clear_runs += 1 }
+  }
+
+  expect clear_runs <= 2
+}

@@ -38,10 +38,13 @@ test "with a long way to go and the sail on the wrong side, a route wears round"
 
 test "a route leans toward the side where the smoke shows more wind" {
   (windy, calm) = each((560.0, 940.0), (940.0, 560.0))
-  route = plan(outlook_at(at(750.0, 750.0), 180.0, Wind { from: 0.0, knots: 7.0 }, plumes: [
+  outlook = outlook_at(at(750.0, 750.0), 180.0, Wind { from: 0.0, knots: 7.0 }, plumes: [
     Sign { place: at(windy, 500.0), wind: Wind { from: 0.0, knots: 13.0 } },
     Sign { place: at(calm, 500.0), wind: Wind { from: 0.0, knots: 2.0 } },
-  ]))
+  ])
+
+  // This tide covers every shoal, so that only the wind decides.
+  route = plan(Outlook { ..outlook, high_water: 500.0 })
   middle = route[route.size / 2].place.x
   expect (middle - windy).abs() < (middle - calm).abs()
 }
