@@ -3,11 +3,12 @@
 import browser
 import math { pi }
 import ../rules/boat { Boat }
+import ../rules/crew { Crew, player }
 import ../rules/geometry { Vector, at, blend, toward }
 import ../rules/logbook { Fix }
 import ../rules/sail
 import ../rules/wind { Wind }
-import ./light { Light, color }
+import ./light { Color, Light, color }
 import ./paint { Pen }
 
 // The starboard half of the hull, from the bow aft, as distances forward and to the side.
@@ -21,8 +22,8 @@ fn on_deck(dhow: Boat, forward: F64, starboard: F64, height: F64) -> Vector {
     - at(0.0, height)
 }
 
-pub fn draw(pen: Pen, light: Light, dhow: Boat, wind: Wind, colors: Str) {
-  draw_hull(pen, light, dhow, colors)
+pub fn draw(pen: Pen, light: Light, dhow: Boat, wind: Wind, sailors: Crew) {
+  draw_hull(pen, light, dhow, sailors.color)
   paint.glow(pen, on_deck(dhow, -17.0, 0.0, 7.0), 30.0, 0xffc060, 0.6 * light.dusk)
   paint.line(
     pen,
@@ -30,7 +31,7 @@ pub fn draw(pen: Pen, light: Light, dhow: Boat, wind: Wind, colors: Str) {
     light.falling_on(0x4a2f1c),
     2.0,
   )
-  draw_sail(pen, light, dhow, wind, colors)
+  draw_sail(pen, light, dhow, wind, sailors)
 }
 
 fn draw_hull(pen: Pen, light: Light, dhow: Boat, colors: Str) {
@@ -69,7 +70,7 @@ fn sail_set(dhow: Boat, wind: Wind, seconds: F64) -> (F64, F64) {
   (dhow.side.sign() * min(eased, off_wind) + flap, 1.0)
 }
 
-fn draw_sail(pen: Pen, light: Light, dhow: Boat, wind: Wind, colors: Str) {
+fn draw_sail(pen: Pen, light: Light, dhow: Boat, wind: Wind, sailors: Crew) {
   (angle, slant) = sail_set(dhow, wind, light.seconds)
   aft = toward(dhow.heading + 180.0 - angle) * slant
   leeward = toward(wind.downwind())
@@ -86,9 +87,7 @@ fn draw_sail(pen: Pen, light: Light, dhow: Boat, wind: Wind, colors: Str) {
   leech = (peak + clew) / 2.0 + leeward * (13.0 * fullness)
   foot = (clew + tack) / 2.0 + leeward * (11.0 * fullness)
 
-  // The cloth catches the last light and then the moon, so it never gets as dark as the hull.
-  cloth =
-    light.between(0xfff6dc, 0xffd9bc, 0xc9c8e6).mixed(color(0x6e5a66), 0.45 * (1.0 - fullness))
+  cloth = cloth_color(light, sailors).mixed(color(0x6e5a66), 0.45 * (1.0 - fullness))
   shading = pen.create_linear_gradient(yard.x, yard.y, clew.x, clew.y)
   shading.add_color_stop(0, cloth.css())
   shading.add_color_stop(1, cloth.mixed(color(0x9a6450), 0.35).css())
@@ -100,7 +99,14 @@ fn draw_sail(pen: Pen, light: Light, dhow: Boat, wind: Wind, colors: Str) {
   pen.quadratic_curve_to(foot.x, foot.y, tack.x, tack.y)
   pen.fill_style = shading
   pen.fill()
-  draw_pennant(pen, peak, wind, light.seconds, colors)
+  draw_pennant(pen, peak, wind, light.seconds, sailors.color)
+}
+
+// Sails catch the last light and then the moon, so they never get as dark as the hulls.
+fn cloth_color(light: Light, sailors: Crew) -> Color {
+  if sailors == player { return light.between(0xffd95e, 0xffc94d, 0xf0be58) }
+
+  light.between(0xfff6e6, 0xffe0d0, 0xc9c8e6)
 }
 
 fn draw_pennant(pen: Pen, peak: Vector, wind: Wind, seconds: F64, colors: Str) {

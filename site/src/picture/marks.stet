@@ -5,6 +5,7 @@ import ../rules/crew { player }
 import ../rules/geometry { Vector, at, toward }
 import ../rules/race { Entrant }
 import ../rules/sail
+import ../rules/tiller { Rehearsal }
 import ../rules/wind { Wind }
 import ./paint { Pen }
 
@@ -50,4 +51,16 @@ pub fn draw_arrow(pen: Pen, center: Vector, along: Vector, style: Str, width: F6
     tip + toward(along.bearing() - 150.0) * 9.0,
   ])
   paint.stroke(pen, style, width)
+}
+
+// The loop that wearing round would take, which turns red if there isn't room for it.
+pub fn draw_rehearsal(pen: Pen, rehearsal: Rehearsal) {
+  style = if rehearsal.touches_bottom { "#ff5a4d" } else { "rgb(255 255 255 / 0.5)" }
+  paint.line(pen, rehearsal.path, style, 2.0, dashes: [3.0, 6.0])
+  if rehearsal.path.last() is some(end) { paint.disc(pen, end, 3.0, style) }
+}
+
+pub fn draw_name(pen: Pen, entrant: Entrant) {
+  name = if entrant.crew == player { "You" } else { entrant.crew.title }
+  paint.label(pen, name, entrant.boat.place + at(0.0, 27.0), entrant.crew.color)
 }

@@ -55,6 +55,10 @@ fn draw_fleet(pen: Pen, light: Light, race: Race) {
   farthest_first.sort_with((a, b) => race.entrant(a).boat.place.y < race.entrant(b).boat.place.y)
   for each_crew in farthest_first {
     boat = race.entrant(each_crew).boat
-    dhow.draw(pen, light, boat, race.signs(boat).pennant.wind, each_crew.color)
+    dhow.draw(pen, light, boat, race.signs(boat).pennant.wind, each_crew)
+  }
+
+  for entrant in reverse race.entrants {
+    if not race.market.has_landed(entrant.crew) { marks.draw_name(pen, entrant) }
   }
 }

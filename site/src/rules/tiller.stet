@@ -46,3 +46,19 @@ pub fn Tiller.next_helm(edit self, dhow: Boat) -> Helm {
 fn Tiller.push(self, control: Control) -> F64 {
   if @held.has(control) { 1.0 } else { 0.0 }
 }
+
+pub data Rehearsal { path: List<Vector>, touches_bottom: Bool = false }
+
+// Where the boat would go if it wore round now, and the wind stayed as the pennant shows it.
+pub fn Tiller.rehearse_wear(self, dhow: Boat, wind: Wind, tide: F64) -> Rehearsal {
+  var tiller = Tiller(@helm), ghost = dhow, rehearsal = Rehearsal { path: [dhow.place] }
+  tiller.order_wear(ghost, wind)
+  for _ in 0..20 * clock.ticks_per_minute {
+    ghost = ghost.sailed(tiller.next_helm(ghost), wind, tide)
+    rehearsal.path.push(ghost.place)
+    if ghost.is_aground { rehearsal.touches_bottom = true }
+    if ghost.rig == :set and turn(ghost.heading, tiller.helm.course).abs() < 1.0 { break }
+  }
+
+  rehearsal
+}

@@ -27,3 +27,9 @@ test "opposite controls cancel, and the one that's still held then takes over" {
   tiller.release(:ease)
   expect tiller.next_helm(reaching) == Helm { course: 68.5, sheet: 0.49 }
 }
+
+test "a rehearsed wear runs downwind, and warns of a reef that's in the way" {
+  clear = steady().rehearse_wear(reaching, breeze, 1.5)
+  expect not clear.touches_bottom and clear.path.any(place => place.y > 520.0)
+  expect steady().rehearse_wear(Boat(at(765.0, 575.0), 70.0, breeze), breeze, 1.5).touches_bottom
+}

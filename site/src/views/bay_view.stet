@@ -3,6 +3,7 @@ import browser
 import icons { Icon }
 import ../game
 import ../picture/camera { Camera }
+import ../picture/marks
 import ../picture/scene
 import ../rules/geometry { Vector, at }
 
@@ -46,6 +47,12 @@ fn animate(canvas: HTMLCanvasElement) {
     }
 
     scene.draw(pen, lens(size), game.tonight, seconds)
+    if game.is_sailing {
+      marks.draw_rehearsal(
+        pen,
+        game.hands.rehearse_wear(game.dhow, game.breeze, game.tonight.tide()),
+      )
+    }
   }
 }
 
