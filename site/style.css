@@ -78,6 +78,31 @@ aside h2 { font-size: 1.15rem }
 .trim input::-moz-range-thumb { width: 10px; height: 1.7rem; border: 0; border-radius: 5px; background: var(--foreground) }
 .trim-ends { display: flex; justify-content: space-between; color: var(--muted-foreground); font-size: 0.75rem }
 
+.board ul { display: grid; gap: 0.6rem; margin: 0.7rem 0 0; padding: 0; list-style: none }
+.board li { margin: 0 }
+.board li > p { display: flex; align-items: center; gap: 0.3rem; margin-bottom: 0.2rem }
+.board i { margin-right: auto; color: var(--muted-foreground); font-size: 0.8rem }
+.lacking .order { background: none; color: var(--muted-foreground) }
+.orders { display: grid; grid-auto-flow: column; grid-auto-columns: minmax(0, 1fr); gap: 0.25rem }
+.order {
+  display: flex;
+  flex-wrap: wrap;
+  align-items: baseline;
+  justify-content: space-between;
+  gap: 0 0.3rem;
+  padding: 0.25rem 0.35rem;
+  overflow: hidden;
+  border: 1px solid var(--border);
+  border-radius: 0.4rem;
+  background: var(--card);
+  font-size: 0.9rem;
+  white-space: nowrap;
+}
+.order small, .order s { color: var(--muted-foreground) }
+.order small { font-size: 0.72rem }
+.dot { display: inline-block; width: 0.65rem; height: 0.65rem; border-radius: 50% }
+.toasts { --toasts-inset: auto auto 1rem 1rem }
+
 .lessons { display: grid; gap: 0.8rem; margin: 1rem 0; padding: 0; list-style: none }
 .lessons li { display: flex; gap: 0.7rem; margin: 0 }
 .lessons svg { flex: none; width: 1.3rem; height: 1.3rem; margin-top: 0.1rem }
@@ -85,6 +110,7 @@ aside h2 { font-size: 1.15rem }
 
 @media (max-aspect-ratio: 1) {
   .voyage { grid-template: minmax(16rem, calc(100dvh - 16rem)) auto / minmax(0, 1fr); height: auto }
+  .toasts { --toasts-inset: 4rem 1rem auto auto }
   .callout { font-size: 0.9rem }
   aside { gap: 0.6rem; padding: 0.6rem 0.8rem }
 }

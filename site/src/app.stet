@@ -1,15 +1,18 @@
 // Fish for the Evening Grills: race a dhow home to a Zanzibar night market.
 import icons { Icon }
+import widgets/toasts
 import ./game
 import ./keys
 import ./rules/clock
 import ./views/bay_view { Bay }
 import ./views/helm_panel { HelmPanel }
 import ./views/help { Paused }
+import ./views/market_board { MarketBoard }
 
 view Page() {
   <main class="dark" on.keydown={keys.press(event)} on.keyup={keys.release(event)}>
     <Voyage/>
+    <toasts.ToastList/>
   </main>
 }
 
@@ -22,6 +25,7 @@ view Voyage() {
     <aside>
       <Heading/>
       <HelmPanel/>
+      <MarketBoard/>
     </aside>
     if game.phase == :paused { <Paused/> }
   </div>
@@ -53,6 +57,7 @@ view Callout() {
     <p role="status">
       match game.phase {
         :ready => "Yours is the gold dhow. Race her to the ring at the jetty."
+        :selling => "Your catch is sold. The others are coming in…"
         else => "{game.mate.words}"
       }
     </p>

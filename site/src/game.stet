@@ -1,4 +1,5 @@
 // The page's state: the race that's on, and what the player is doing about it.
+import widgets/toasts
 import ./rules/advice
 import ./rules/clock
 import ./rules/crew { player }
@@ -7,7 +8,8 @@ import ./rules/geometry { Vector }
 import ./rules/race { Race }
 import ./rules/tiller { Control, Tiller }
 
-pub type Phase = ready | sailing | paused
+// Once the player has landed and is `selling`, the rest of the race is hurried along.
+pub type Phase = ready | sailing | paused | selling | over
 
 pub var phase = Phase.ready
 pub var tonight = Race(Evening(1))
@@ -37,21 +39,38 @@ pub fn set_sheet(share: F64) { @hands.set_sheet(share) }
 pub fn steer_for(place: Vector) { @hands.steer_for(@dhow, place) }
 pub fn wear_round() { @hands.order_wear(@dhow, @breeze) }
 
+fn advance() {
+  landed_before = @tonight.market.arrivals.size
+  @tonight.advance(@hands.next_helm(@dhow))
+  for arrival in @tonight.market.arrivals[landed_before..] {
+    takings = @tonight.market.takings(arrival.crew).with_commas()
+    if arrival.crew == player {
+      @phase = :selling
+    } else if @is_sailing {
+      toasts.show("{arrival.crew.title} is in, and sells for {takings} shillings.", duration: 4s)
+    }
+  }
+
+  if @tonight.is_over() { @phase = :over }
+}
+
 task keep_time {
-  run while @is_sailing
+  run while @phase is :sailing | :selling
 
   var last_frame = await Window.next_frame()
   var ticks_due = 0.0
   loop {
     now = await Window.next_frame()
 
+    pace = if @phase == :selling { 5.0 } else { 1.0 }
+
     // A hidden tab gets no frames, so a long gap counts as a short one.
-    ticks_due += min(now - last_frame, 250.0) * F64(clock.ticks_per_minute) / 1000.0
+    ticks_due += min(now - last_frame, 250.0) * pace * F64(clock.ticks_per_minute) / 1000.0
     last_frame = now
 
     // Rounding to the nearest tick keeps a jittery 60 Hz screen at one tick to a frame.
     while ticks_due >= 0.5 {
-      @tonight.advance(@hands.next_helm(@dhow))
+      advance()
       ticks_due -= 1.0
     }
   }

@@ -8,7 +8,7 @@ pub data Grill { cook: Text, place: Vector, lit_at: Int = 0 }
 
 fn on_waterfront(cook: Str, x: F64) -> Grill { Grill { cook, place: at(x, bay.shore_y(x) - 6.0) } }
 
-const first_grill = Grill { cook: "Mama Asha", place: at(bay.landing.x, 296.0) }
+const first_grill = Grill { cook: "Bi Asha", place: at(bay.landing.x, 296.0) }
 
 const later_grills: List<Grill> = [
   on_waterfront("Bi Zuhura", 110.0),

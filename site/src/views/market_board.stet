@@ -1,0 +1,56 @@
+// The cooks' orders, and who has filled them so far.
+import ../game
+import ../rules/crew { Crew, player }
+import ../rules/market { Fish, Order }
+
+pub view MarketBoard() {
+  <section class="board" aria-label="Orders">
+    <h2>"Orders at Forodhani"</h2>
+    <p class="hint">
+      "Shillings a basket, to the first boat that lands one. Dots show who has that fish."
+    </p>
+    <ul>
+      for fish in Fish.all { <FishOrders fish={fish}/> }
+    </ul>
+  </section>
+}
+
+view FishOrders(fish: Fish) {
+  live carriers = Crew.all.filter(each_crew => game.tonight.entrant(each_crew).hold.has(fish))
+  live orders = game.tonight.market.orders.filter(order => order.fish == fish)
+
+  <li class="fish-{fish.name}" class.lacking={not @carriers.has(player)}>
+    <p>
+      <b>{fish.title}</b>
+      <i>
+        if @carriers.has(player) { "{fish.swahili}" } else { "not in your hold" }
+      </i>
+      for carrier in @carriers { <Dot sailors={carrier}/> }
+    </p>
+    <div class="orders">
+      for i, order in @orders key i { <Ticket order={order}/> }
+    </div>
+  </li>
+}
+
+view Ticket(order: Order) {
+  <div class="order">
+    if order.filled_by is some(seller) {
+      <s>{order.price.with_commas()}</s>
+      <small style.color={seller.color}>{seller.title}</small>
+    } else {
+      <span>{order.price.with_commas()}</span>
+      <small>{order.cook}</small>
+    }
+  </div>
+}
+
+pub view Dot(sailors: Crew) {
+  <span
+    class="dot"
+    role="img"
+    aria-label={sailors.title}
+    title={sailors.title}
+    style.background-color={sailors.color}
+  ></span>
+}
