@@ -70,10 +70,15 @@ fn sail_set(dhow: Boat, wind: Wind, seconds: F64) -> (F64, F64) {
   (dhow.side.sign() * min(eased, off_wind) + flap, 1.0)
 }
 
+// The sail empties as the yard goes round, and fills again on its other face.
+fn belly(dhow: Boat) -> F64 {
+  if dhow.rig is :swinging(done) { (pi * F64(done) / F64(boat.swing_ticks)).cos() } else { 1.0 }
+}
+
 fn draw_sail(pen: Pen, light: Light, dhow: Boat, wind: Wind, sailors: Crew) {
   (angle, slant) = sail_set(dhow, wind, light.seconds)
   aft = toward(dhow.heading + 180.0 - angle) * slant
-  leeward = toward(wind.downwind())
+  leeward = toward(dhow.heading + 180.0 - angle - 90.0 * dhow.side.sign()) * belly(dhow)
   fullness = if dhow.off_wind(wind) <= sail.no_go {
     0.2
   } else {
@@ -81,11 +86,11 @@ fn draw_sail(pen: Pen, light: Light, dhow: Boat, wind: Wind, sailors: Crew) {
   }
 
   tack = on_deck(dhow, 7.0, 0.0, 8.0) - aft * 21.0
-  peak = on_deck(dhow, 7.0, 0.0, 54.0) + aft * 21.0 + leeward * (5.0 * fullness)
+  peak = on_deck(dhow, 7.0, 0.0, 54.0) + aft * 21.0 + leeward * (9.0 * fullness)
   clew = on_deck(dhow, -4.0, 0.0, 9.0) + aft * 18.0
   yard = (tack + peak) / 2.0 - aft * 5.0 - at(0.0, 4.0)
-  leech = (peak + clew) / 2.0 + leeward * (13.0 * fullness)
-  foot = (clew + tack) / 2.0 + leeward * (11.0 * fullness)
+  leech = (peak + clew) / 2.0 + leeward * (8.0 + 14.0 * fullness)
+  foot = (clew + tack) / 2.0 + leeward * (14.0 * fullness)
 
   cloth = cloth_color(light, sailors).mixed(color(0x6e5a66), 0.45 * (1.0 - fullness))
   shading = pen.create_linear_gradient(yard.x, yard.y, clew.x, clew.y)

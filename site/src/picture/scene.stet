@@ -41,6 +41,7 @@ pub fn draw(pen: Pen, camera: Camera, race: Race, seconds: F64) {
   for plume in race.signs(race.entrant(player).boat).plumes { smoke.draw_plume(pen, light, plume) }
   for grill in race.evening.grills { smoke.draw_grill(pen, light, grill, race.tick) }
   draw_fleet(pen, light, race)
+  draw_names(pen, race)
 }
 
 fn draw_fleet(pen: Pen, light: Light, race: Race) {
@@ -57,8 +58,12 @@ fn draw_fleet(pen: Pen, light: Light, race: Race) {
     boat = race.entrant(each_crew).boat
     dhow.draw(pen, light, boat, race.signs(boat).pennant.wind, each_crew)
   }
+}
 
-  for entrant in reverse race.entrants {
-    if not race.market.has_landed(entrant.crew) { marks.draw_name(pen, entrant) }
+// Where two names would overlap, the later one is left out.
+fn draw_names(pen: Pen, race: Race) {
+  for i, entrant in race.entrants {
+    is_crowded = race.entrants[..i].any(other => other.boat.place.distance_to(entrant.boat.place) < 48.0)
+    if not is_crowded and not race.market.has_landed(entrant.crew) { marks.draw_name(pen, entrant) }
   }
 }

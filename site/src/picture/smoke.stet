@@ -71,6 +71,6 @@ fn announce(pen: Pen, grill: Grill, minutes_lit: F64) {
   pen.global_alpha = 1.0 - ramp(minutes_lit, 0.0, 1.5)
   paint.ring(pen, grill.place, 10.0 + 45.0 * minutes_lit, "#ffd9a0", 3.0)
   pen.global_alpha = 1.0 - ramp(minutes_lit, 2.5, 3.5)
-  paint.label(pen, "{grill.cook} lights a grill", grill.place + at(0.0, 28.0), "#ffe2b0")
+  paint.label(pen, "{grill.cook}'s grill", grill.place + at(0.0, 28.0), "#ffe2b0")
   pen.global_alpha = 1
 }
