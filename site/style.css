@@ -108,6 +108,34 @@ aside h2 { font-size: 1.15rem }
 .lessons svg { flex: none; width: 1.3rem; height: 1.3rem; margin-top: 0.1rem }
 .lessons svg, .lessons b { color: #ffc94d }
 
+/* The closing chart. */
+.closing {
+  display: grid;
+  grid-template-columns: 19rem minmax(0, max(42rem, (100dvh - 21rem) * 1.9));
+  place-content: center;
+  gap: 0.8rem 2.5rem;
+  min-height: 100dvh;
+  padding: 1rem 1.5rem;
+}
+.verdict { grid-row: span 2; display: grid; align-content: center; gap: 0.6rem }
+.verdict h1 { color: #ffc94d; font-size: 2.3rem; outline: none }
+.verdict .row { margin-top: 0.6rem }
+.receipt { margin: 0.6rem 0 0; padding: 0; list-style: none }
+.receipt li { display: flex; justify-content: space-between; margin: 0; padding: 0.55rem 0; border-top: 1px solid var(--border) }
+.receipt i { color: var(--muted-foreground) }
+.receipt .total { color: #ffc94d; font-size: 1.35rem }
+#chart { display: block; width: 100%; height: auto; border-radius: 0.5rem }
+.timeline { display: grid; grid-template-columns: 6.2rem 1fr auto; align-items: center; gap: 0.8rem; margin: 0.6rem 0 0.3rem; font-variant-numeric: tabular-nums }
+.timeline input { width: 100% }
+.standings, .standings tr { --row-background: #12152e; background: #12152e }
+
+/* The boats start in the chart's bottom corners, so its buttons go over the land. */
+.chart .zoomable-buttons { inset: 0.4rem 0.4rem auto auto }
+
+@media (max-width: 58rem) {
+  .closing { grid-template-columns: minmax(0, 1fr); gap: 1.2rem; padding: 1rem }
+}
+
 @media (max-aspect-ratio: 1) {
   .voyage { grid-template: minmax(16rem, calc(100dvh - 16rem)) auto / minmax(0, 1fr); height: auto }
   .toasts { --toasts-inset: 4rem 1rem auto auto }

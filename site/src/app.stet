@@ -5,13 +5,14 @@ import ./game
 import ./keys
 import ./rules/clock
 import ./views/bay_view { Bay }
+import ./views/closing { Closing }
 import ./views/helm_panel { HelmPanel }
 import ./views/help { Paused }
 import ./views/market_board { MarketBoard }
 
 view Page() {
   <main class="dark" on.keydown={keys.press(event)} on.keyup={keys.release(event)}>
-    <Voyage/>
+    if game.phase == :over { <Closing/> } else { <Voyage/> }
     <toasts.ToastList/>
   </main>
 }
@@ -57,7 +58,7 @@ view Callout() {
     <p role="status">
       match game.phase {
         :ready => "Yours is the gold dhow. Race her to the ring at the jetty."
-        :selling => "Your catch is sold. The others are coming in…"
+        :hurrying => "The other boats are coming in…"
         else => "{game.mate.words}"
       }
     </p>

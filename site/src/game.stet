@@ -1,15 +1,16 @@
 // The page's state: the race that's on, and what the player is doing about it.
 import widgets/toasts
 import ./rules/advice
+import ./rules/boat { Helm }
 import ./rules/clock
-import ./rules/crew { player }
+import ./rules/crew { Crew, player }
 import ./rules/evening { Evening }
 import ./rules/geometry { Vector }
 import ./rules/race { Race }
 import ./rules/tiller { Control, Tiller }
 
-// Once the player has landed and is `selling`, the rest of the race is hurried along.
-pub type Phase = ready | sailing | paused | selling | over
+// Once the player has landed or given up, the rest of the race is hurried along.
+pub type Phase = ready | sailing | paused | hurrying | over
 
 pub var phase = Phase.ready
 pub var tonight = Race(Evening(1))
@@ -33,6 +34,8 @@ pub fn pause() {
   if @is_sailing { @phase = :paused }
 }
 
+pub fn give_up() { @phase = :hurrying }
+
 pub fn hold(control: Control) { @hands.hold(control) }
 pub fn release(control: Control) { @hands.release(control) }
 pub fn set_sheet(share: F64) { @hands.set_sheet(share) }
@@ -41,35 +44,44 @@ pub fn wear_round() { @hands.order_wear(@dhow, @breeze) }
 
 fn advance() {
   landed_before = @tonight.market.arrivals.size
-  @tonight.advance(@hands.next_helm(@dhow))
+
+  // A boat that has given up lies head to wind.
+  helm = if @is_sailing {
+    @hands.next_helm(@dhow)
+  } else {
+    Helm { course: @breeze.from, sheet: 1.0 }
+  }
+
+  @tonight.advance(helm)
   for arrival in @tonight.market.arrivals[landed_before..] {
     takings = @tonight.market.takings(arrival.crew).with_commas()
     if arrival.crew == player {
-      @phase = :selling
+      @phase = :hurrying
     } else if @is_sailing {
       toasts.show("{arrival.crew.title} is in, and sells for {takings} shillings.", duration: 4s)
     }
   }
 
-  if @tonight.is_over() { @phase = :over }
+  are_rivals_in = Crew.all.all(other => other == player or @tonight.market.has_landed(other))
+  if @tonight.is_over() or (@phase == :hurrying and are_rivals_in) { @phase = :over }
 }
 
 task keep_time {
-  run while @phase is :sailing | :selling
+  run while @phase is :sailing | :hurrying
 
   var last_frame = await Window.next_frame()
   var ticks_due = 0.0
   loop {
     now = await Window.next_frame()
 
-    pace = if @phase == :selling { 5.0 } else { 1.0 }
+    pace = if @phase == :hurrying { 8.0 } else { 1.0 }
 
     // A hidden tab gets no frames, so a long gap counts as a short one.
     ticks_due += min(now - last_frame, 250.0) * pace * F64(clock.ticks_per_minute) / 1000.0
     last_frame = now
 
     // Rounding to the nearest tick keeps a jittery 60 Hz screen at one tick to a frame.
-    while ticks_due >= 0.5 {
+    while ticks_due >= 0.5 and @phase != :over {
       advance()
       ticks_due -= 1.0
     }

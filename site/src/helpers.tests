@@ -1,4 +1,4 @@
-import test_tabs { BrowserTab, css, open_blank_tab, role }
+import test_tabs { BrowserTab, css, open_blank_tab, role, wait }
 
 pub fn the_bay() -> Text { role(:img, "The bay") }
 
@@ -23,4 +23,27 @@ pub fn text_of(tab: BrowserTab, selector: Str) -> Text { tab.texts(css(selector)
 pub fn reading(tab: BrowserTab, id: Str) -> F64 {
   shown = text_of(tab, "#{id}").replace("°", " ")
   shown.cut(' ').0.to_float() else panic("the instrument has no number")
+}
+
+// Holds the pointer on a place, while trimming to the instruments and wearing when the mate says.
+pub fn sail_for(tab: BrowserTab, x: F64, y: F64, seconds: Int) {
+  for _ in 0..seconds {
+    if not tab.is_visible(the_bay()) or tab.is_disabled("Pause") { return }
+
+    sheet = ((reading(tab, "off-wind") - 45.0) / 1.3).to_int_clamped(0, 100)
+    tab.type("Sheet", "{sheet}")
+    tab.point_at(the_bay(), x, y)
+    tab.pointer_down()
+    if tab.has_text(css(".callout"), "Wear round") { tab.press("space") }
+    wait(1s)
+    tab.pointer_up()
+  }
+}
+
+// On the first evening, this goes through the gap by Murogo Reef and then right of Nyange Bank.
+pub fn sail_home(tab: BrowserTab) {
+  sail_for(tab, 1000.0, 705.0, 23)
+  sail_for(tab, 1030.0, 400.0, 24)
+  sail_for(tab, 750.0, 340.0, 70)
+  wait(4s)
 }

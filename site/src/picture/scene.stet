@@ -63,7 +63,8 @@ fn draw_fleet(pen: Pen, light: Light, race: Race) {
 // Where two names would overlap, the later one is left out.
 fn draw_names(pen: Pen, race: Race) {
   for i, entrant in race.entrants {
-    is_crowded = race.entrants[..i].any(other => other.boat.place.distance_to(entrant.boat.place) < 48.0)
+    is_crowded =
+      race.entrants[..i].any(other => other.boat.place.distance_to(entrant.boat.place) < 48.0)
     if not is_crowded and not race.market.has_landed(entrant.crew) { marks.draw_name(pen, entrant) }
   }
 }

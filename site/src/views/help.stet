@@ -42,6 +42,7 @@ pub view Paused() {
     <div class="row">
       <button class="primary" autofocus on.click={game.sail_on()}>"Sail on"</button>
       <button on.click={game.prepare(game.tonight.evening.number)}>"Start over"</button>
+      <button on.click={game.give_up()}>"Give up"</button>
     </div>
   </dialog.Dialog>
 }

@@ -1,0 +1,96 @@
+// The end of an evening: what the catch sold for, and how the boats compare.
+import fields
+import extra/data_table { column }
+import ../game
+import ../rules/clock
+import ../rules/crew { Crew, player }
+import ../rules/standings { Standing }
+import ./chart_view { Chart }
+import ./market_board { Dot }
+
+table headline(rank: Int) -> Str {
+  1    => "First to the grills!"
+  2    => "Second home"
+  3    => "Third home"
+  4    => "Last home"
+  else => "Still at sea"
+}
+
+pub view Closing() {
+  live rows = standings.of(game.tonight)
+
+  own = @rows.first_where(row => row.crew == player) else return
+  number = game.tonight.evening.number
+
+  <div class="closing">
+    <section class="verdict" aria-label="Your evening">
+      <p class="hint">"Evening {number}"</p>
+      // The focus goes here, so that a late press of Space doesn't skip the chart.
+      <h1 tabindex="-1" autofocus>{headline(own.rank else 0)}</h1>
+      <p id="margin">{standings.margin(@rows, own)}</p>
+      if own.rank is not none { <Receipt/> }
+      <div class="row">
+        <button class="primary" on.click={game.prepare(number + 1)}>"Next evening"</button>
+        <button on.click={game.prepare(number)}>"Sail it again"</button>
+      </div>
+    </section>
+    <Chart/>
+    <Standings rows={@rows}/>
+  </div>
+}
+
+view Receipt() {
+  <ul class="receipt">
+    for sale in game.tonight.market.sales(player) key sale.fish {
+      <li>
+        <span>
+          "{sale.fish.title} "
+          <i>
+            if sale.cook is some(cook) { "to {cook}" } else { "for salting" }
+          </i>
+        </span>
+        <b>{sale.price.with_commas()}</b>
+      </li>
+    }
+    <li class="total">
+      <span>"Shillings"</span><b>{game.tonight.market.takings(player).with_commas()}</b>
+    </li>
+  </ul>
+}
+
+data Line { boat: Crew, landed: Text, miles: Text, wears: Int, aground: Text, takings: Text }
+Line is fields.Fields
+
+fn line_for(row: Standing) -> Line {
+  Line {
+    boat: row.crew,
+    landed: row.landed_at.map(clock.time_of_day) else "At sea",
+    miles: row.miles.to_fixed(1),
+    wears: row.wears,
+    aground: if row.minutes_aground == 0 { "–" } else { "{row.minutes_aground} min" },
+    takings: row.takings.with_commas(),
+  }
+}
+
+view Standings(rows: List<Standing>) {
+  live columns = [
+    column("boat", "Boat", sortable: false),
+    column("landed", "Landed", sortable: false, numeric: true),
+    column("miles", "Miles sailed", sortable: false, numeric: true),
+    column("wears", "Wears", sortable: false, numeric: true),
+    column("aground", "Aground", sortable: false, numeric: true),
+    column("takings", "Shillings", sortable: false, numeric: true),
+  ]
+  live table = data_table.table(rows.map(line_for), line => line.boat.name, @columns)
+
+  <data_table.Table table={@table} label="The boats, in order of arrival" class="standings">
+    view cell(line, field) {
+      match field {
+        "boat" => <span>
+          <Dot sailors={line.boat}/>" {line.boat.title}" if line.boat == player { " (you)" }
+        </span>
+        else => "{@table.cell_text(line, field)}"
+      }
+    }
+  </data_table.Table>
+}
