@@ -22,6 +22,15 @@ pub fn is_cramped(pixels: Vector) -> Bool { fitting_scale(pixels) < least_pixels
 
 pub fn Camera.place_at(self, pixel: Vector) -> Vector { @corner + pixel / @pixels_per_unit }
 
+// A camera at the same scale that covers everywhere that this one could pan to.
+pub fn Camera.widened(self) -> Camera {
+  Camera {
+    ..self,
+    corner: at(min(@corner.x, 0.0), min(@corner.y, 0.0)),
+    span: at(max(@span.x, bay.width), max(@span.y, bay.height)),
+  }
+}
+
 fn fitting_scale(pixels: Vector) -> F64 { min(pixels.x / bay.width, pixels.y / bay.height) }
 
 // Spare width is shared between the two sides, and spare height goes to the sky.

@@ -120,7 +120,7 @@ fn draw_pennant(pen: Pen, peak: Vector, wind: Wind, seconds: F64, colors: Str) {
   paint.polygon(pen, [peak + across, tip, peak - across], colors)
 }
 
-const wake_ticks = 300.0
+const wake_ticks = 780.0
 
 // The wake spreads and fades along the last few minutes of the track.
 pub fn draw_wake(pen: Pen, track: [Fix], tick: Int) {
@@ -133,7 +133,7 @@ pub fn draw_wake(pen: Pen, track: [Fix], tick: Int) {
       pen,
       [track[i - 1].place, track[i].place],
       color(0xe8f6ff).css(alpha: 0.4 * (1.0 - age).powi(2)),
-      7.0 + 14.0 * age,
+      5.0 + 17.0 * age,
     )
   }
 

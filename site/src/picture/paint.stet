@@ -1,10 +1,30 @@
-// The few shapes that everything is drawn with.
+// A pen, and the few shapes that everything is drawn with.
 import browser
 import math { tau }
-import ../rules/geometry { Vector }
+import ../rules/geometry { Vector, at }
+import ./camera { Camera }
 import ./light { color }
 
 pub type Pen = CanvasRenderingContext2D
+
+pub fn size_of(canvas: HTMLCanvasElement) -> Vector {
+  at(F64(max(1, canvas.client_width)), F64(max(1, canvas.client_height)))
+}
+
+// Gives a pen that draws in the bay's own units, with `sharpness` dots to each pixel of the page.
+pub fn pen_for(canvas: HTMLCanvasElement, camera: Camera, sharpness: F64) -> Pen? {
+  scale = camera.pixels_per_unit * sharpness
+  dots = camera.span * scale
+  (width, height) = (dots.x.round().to_int_clamped(1, 8000), dots.y.round().to_int_clamped(1, 8000))
+  if canvas.width != width { canvas.width = width }
+  if canvas.height != height { canvas.height = height }
+
+  pen = try canvas.get_context("2d")
+  pen.set_transform(scale, 0, 0, scale, -camera.corner.x * scale, -camera.corner.y * scale)
+  pen.line_cap = :round
+  pen.line_join = :round
+  pen
+}
 
 pub fn follow(pen: Pen, points: [Vector]) {
   for i, point in points {

@@ -1,43 +1,18 @@
-// The bay as it looks at one moment of a race, drawn from back to front.
+// All that moves in front of the backdrop, drawn from back to front.
 import browser
 import ../rules/crew { Crew, player }
-import ../rules/geometry { Vector, at }
 import ../rules/race { Race }
-import ./camera { Camera }
 import ./dhow
 import ./marks
 import ./light { Light }
 import ./paint { Pen }
 import ./sea
-import ./sky
 import ./smoke
-import ./town
 
-pub fn size_of(canvas: HTMLCanvasElement) -> Vector {
-  at(F64(max(1, canvas.client_width)), F64(max(1, canvas.client_height)))
-}
-
-// Gives a pen that draws in the bay's own units, with `sharpness` dots to each pixel of the page.
-pub fn pen_for(canvas: HTMLCanvasElement, camera: Camera, sharpness: F64) -> Pen? {
-  scale = camera.pixels_per_unit * sharpness
-  dots = camera.span * scale
-  (width, height) = (dots.x.round().to_int_clamped(1, 8000), dots.y.round().to_int_clamped(1, 8000))
-  if canvas.width != width { canvas.width = width }
-  if canvas.height != height { canvas.height = height }
-
-  pen = try canvas.get_context("2d")
-  pen.set_transform(scale, 0, 0, scale, -camera.corner.x * scale, -camera.corner.y * scale)
-  pen.line_cap = :round
-  pen.line_join = :round
-  pen
-}
-
-pub fn draw(pen: Pen, camera: Camera, race: Race, seconds: F64) {
+pub fn draw(pen: Pen, race: Race, seconds: F64) {
   light = Light(race.minute(), seconds)
-  sea.draw(pen, camera, light, race.tide())
-  sky.draw(pen, camera, light)
+  sea.draw_ripples(pen, light)
   marks.draw_landing(pen, seconds)
-  town.draw(pen, light)
   for plume in race.signs(race.entrant(player).boat).plumes { smoke.draw_plume(pen, light, plume) }
   for grill in race.evening.grills { smoke.draw_grill(pen, light, grill, race.tick) }
   draw_fleet(pen, light, race)

@@ -2,7 +2,7 @@
 import browser
 import math { tau }
 import ../rules/bay
-import ../rules/geometry { at, blend }
+import ../rules/geometry { Vector, at, blend }
 import ./camera { Camera }
 import ./contours { horizon, trace_ground, trace_shoals }
 import ./light { Light, scatter }
@@ -10,7 +10,6 @@ import ./paint { Pen }
 
 pub fn draw(pen: Pen, camera: Camera, light: Light, tide: F64) {
   draw_deep_water(pen, camera, light)
-  draw_ripples(pen, camera, light)
   draw_shallows(pen, camera, light, tide)
   draw_dry_ground(pen, camera, light, tide)
   draw_coral_heads(pen, light, tide)
@@ -25,21 +24,26 @@ fn draw_deep_water(pen: Pen, camera: Camera, light: Light) {
   pen.fill_rect(camera.corner.x, horizon, camera.span.x, bay.height)
 }
 
-const ripple_count = 260
+const ripples: List<Vector> = List
+  .filled_by(
+    420,
+    i => at(
+      blend(-250.0, bay.width + 250.0, scatter(i, 2)),
+      blend(300.0, bay.height, scatter(i, 3)),
+    ),
+  )
+  .filter(place => bay.bed_height(place) == 0.0)
 
 // Ripples come and go in place, so that they give away nothing about the wind.
-fn draw_ripples(pen: Pen, camera: Camera, light: Light) {
-  left = min(0.0, camera.corner.x)
+pub fn draw_ripples(pen: Pen, light: Light) {
   pen.begin_path()
-  for i in 0..ripple_count {
+  for i, place in ripples {
     swell = (light.seconds * (0.5 + scatter(i, 1)) + F64(i)).sin()
     if swell < 0.1 { continue }
 
-    (x, nearness) = (blend(left, bay.width - left, scatter(i, 2)), scatter(i, 3))
-    y = blend(300.0, bay.height, nearness)
-    reach = swell * (5.0 + 9.0 * nearness)
-    pen.move_to(x - reach, y)
-    pen.quadratic_curve_to(x, y + swell * 3.0, x + reach, y)
+    reach = swell * 14.0 * place.y / bay.height
+    pen.move_to(place.x - reach, place.y)
+    pen.quadratic_curve_to(place.x, place.y + swell * 3.0, place.x + reach, place.y)
   }
 
   paint.stroke(pen, light.between(0xfff0c0, 0xffb497, 0x7f95d8).css(alpha: 0.26), 1.4)
@@ -56,7 +60,7 @@ fn draw_shallows(pen: Pen, camera: Camera, light: Light, tide: F64) {
 
   trace_ground(pen, camera, tide - bay.draft)
   surf = light.between(0xffffff, 0xffeee4, 0xbfd2f2)
-  paint.stroke(pen, surf.css(alpha: 0.16), 10.0 + 3.0 * (light.seconds * 1.6).sin())
+  paint.stroke(pen, surf.css(alpha: 0.16), 11.0)
   paint.stroke(pen, surf.css(alpha: 0.9), 3.5)
   paint.fill(pen, light.between(0x93e2cb, 0x7fb9b2, 0x35668a).css())
 }
@@ -66,12 +70,12 @@ fn draw_dry_ground(pen: Pen, camera: Camera, light: Light, tide: F64) {
   paint.fill(pen, light.falling_on(0xdcc79a))
   trace_ground(pen, camera, tide + 0.45)
   paint.fill(pen, light.falling_on(0xf8e8c0))
-  trace_shoals(pen, tide + 0.3, shoal => shoal.ground == :coral)
-  paint.fill(pen, light.falling_on(0xb08d74))
   trace_ground(pen, camera, 4.5)
   paint.fill(pen, light.falling_on(0x5d8a4e))
   trace_ground(pen, camera, 6.6)
   paint.fill(pen, light.falling_on(0x4a7646))
+  trace_shoals(pen, tide + 0.3, shoal => shoal.ground == :coral)
+  paint.fill(pen, light.falling_on(0xb08d74))
 }
 
 fn draw_coral_heads(pen: Pen, light: Light, tide: F64) {

@@ -24,8 +24,7 @@ pub fn draw(pen: Pen, camera: Camera, light: Light) {
 
 fn draw_stars(pen: Pen, top: F64, light: Light) {
   for i in 0..90 {
-    twinkle = 0.7 + 0.3 * (light.seconds * 2.0 + F64(i)).sin()
-    shine = ramp(light.dusk, 0.45 + 0.35 * scatter(i, 4), 1.0) * twinkle
+    shine = ramp(light.dusk, 0.45 + 0.35 * scatter(i, 4), 1.0) * blend(0.4, 1.0, scatter(i, 17))
     place = at(blend(-300.0, 1800.0, scatter(i, 5)), blend(top, 150.0, scatter(i, 6)))
     if shine > 0.0 {
       paint.block(pen, place, 2.0, 2.0, color(0xffffff).css(alpha: shine))

@@ -2,8 +2,10 @@
 import browser
 import icons { Icon }
 import ../game
+import ../picture/backdrop { Backdrop }
 import ../picture/camera { Camera }
 import ../picture/marks
+import ../picture/paint
 import ../picture/scene
 import ../rules/geometry { Vector, at }
 
@@ -34,19 +36,22 @@ task drop_pointer {
 }
 
 fn animate(canvas: HTMLCanvasElement) {
+  var scenery = Backdrop()
   loop {
     now = await Window.next_frame()
-    size = scene.size_of(canvas)
+    size = paint.size_of(canvas)
     @is_cramped = camera.is_cramped(size)
     follow_pointer(size)
-    pen = scene.pen_for(canvas, lens(size), min(window.device_pixel_ratio, 2.0)) else return
+    sharpness = min(window.device_pixel_ratio, 2.0)
+    pen = paint.pen_for(canvas, lens(size), sharpness) else return
     seconds = if Window.matches_media("(prefers-reduced-motion: reduce)") {
       0.0
     } else {
       now / 1000.0
     }
 
-    scene.draw(pen, lens(size), game.tonight, seconds)
+    scenery.draw(pen, lens(size), sharpness, game.tonight)
+    scene.draw(pen, game.tonight, seconds)
     if game.is_sailing {
       marks.draw_rehearsal(
         pen,

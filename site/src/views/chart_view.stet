@@ -4,7 +4,7 @@ import icons { Icon }
 import extra/zoomable { Zoomable }
 import ../game
 import ../picture/chart
-import ../picture/scene
+import ../picture/paint
 import ../rules/clock
 
 const replay_ticks_per_millisecond = 0.6
@@ -27,7 +27,7 @@ pub view Chart() {
     restart on @tick
 
     await next_draw()
-    pen = scene.pen_for(document.element("canvas#chart"), chart.sheet, 1.5) else return
+    pen = paint.pen_for(document.element("canvas#chart"), chart.sheet, 1.5) else return
     chart.draw(pen, game.tonight, @tick)
   }
 
