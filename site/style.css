@@ -22,6 +22,15 @@ main { color: var(--foreground); background: var(--background) }
 button:not(.primary, .ghost, .plain, th *) { background: var(--muted) }
 h1, h2, h3, p, dl, dd { margin: 0 }
 
+/* The first screen. */
+.title { display: grid; grid-template-columns: minmax(0, 1fr) min(27rem, 55vw); min-height: 100dvh }
+.title section { display: grid; align-content: center; gap: 0.7rem; padding: 1.2rem 2.2rem }
+.title h1 { color: #ffc94d; font-size: clamp(2rem, 6vmin, 2.9rem); line-height: 1.05 }
+.poster { position: absolute; width: 100%; height: 100% }
+.chooser { display: grid; grid-template-columns: 6rem 1fr; align-items: end; gap: 0.6rem; margin-top: 0.4rem }
+.chooser :is(input, button) { align-self: end; width: 100%; height: 2.8rem; font-size: 1.1rem }
+.chooser input { background: var(--card) }
+
 /* The race: the bay fills the window, beside one narrow panel. */
 .voyage { display: grid; grid-template: minmax(0, 1fr) / minmax(0, 1fr) 19.5rem; height: 100dvh }
 .stage { position: relative; user-select: none }
@@ -111,7 +120,7 @@ aside h2 { font-size: 1.15rem }
 /* The closing chart. */
 .closing {
   display: grid;
-  grid-template-columns: 19rem minmax(0, max(42rem, (100dvh - 21rem) * 1.9));
+  grid-template-columns: 20rem minmax(0, max(42rem, (100dvh - 21rem) * 1.9));
   place-content: center;
   gap: 0.8rem 2.5rem;
   min-height: 100dvh;
@@ -137,6 +146,8 @@ aside h2 { font-size: 1.15rem }
 }
 
 @media (max-aspect-ratio: 1) {
+  .title { grid-template: 46dvh auto / minmax(0, 1fr) }
+  .title section { padding: 1.2rem }
   .voyage { grid-template: minmax(16rem, calc(100dvh - 16rem)) auto / minmax(0, 1fr); height: auto }
   .toasts { --toasts-inset: 4rem 1rem auto auto }
   .callout { font-size: 0.9rem }

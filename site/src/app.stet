@@ -9,10 +9,15 @@ import ./views/closing { Closing }
 import ./views/helm_panel { HelmPanel }
 import ./views/help { Paused }
 import ./views/market_board { MarketBoard }
+import ./views/title { Title }
 
 view Page() {
   <main class="dark" on.keydown={keys.press(event)} on.keyup={keys.release(event)}>
-    if game.phase == :over { <Closing/> } else { <Voyage/> }
+    match game.phase {
+      :title => <Title/>
+      :over => <Closing/>
+      else => <Voyage/>
+    }
     <toasts.ToastList/>
   </main>
 }

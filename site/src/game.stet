@@ -1,5 +1,6 @@
 // The page's state: the race that's on, and what the player is doing about it.
 import widgets/toasts
+import ./records { Landing }
 import ./rules/advice
 import ./rules/boat { Helm }
 import ./rules/clock
@@ -10,9 +11,9 @@ import ./rules/race { Race }
 import ./rules/tiller { Control, Tiller }
 
 // Once the player has landed or given up, the rest of the race is hurried along.
-pub type Phase = ready | sailing | paused | hurrying | over
+pub type Phase = title | ready | sailing | paused | hurrying | over
 
-pub var phase = Phase.ready
+pub var phase = Phase.title
 pub var tonight = Race(Evening(1))
 pub var hands = Tiller(@tonight.entrant(player).helm)
 
@@ -27,6 +28,7 @@ pub fn prepare(number: Int) {
   @phase = :ready
 }
 
+pub fn go_ashore() { @phase = :title }
 pub fn sail_on() { @phase = :sailing }
 
 pub fn pause() {
@@ -54,11 +56,15 @@ fn advance() {
 
   @tonight.advance(helm)
   for arrival in @tonight.market.arrivals[landed_before..] {
-    takings = @tonight.market.takings(arrival.crew).with_commas()
+    takings = @tonight.market.takings(arrival.crew)
     if arrival.crew == player {
+      records.note(Landing { evening: @tonight.evening.number, tick: arrival.tick, takings })
       @phase = :hurrying
     } else if @is_sailing {
-      toasts.show("{arrival.crew.title} is in, and sells for {takings} shillings.", duration: 4s)
+      toasts.show(
+        "{arrival.crew.title} is in, and sells for {takings.with_commas()} shillings.",
+        duration: 4s,
+      )
     }
   }
 

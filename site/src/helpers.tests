@@ -8,6 +8,7 @@ pub fn at_the_start() -> BrowserTab {
   tab.resize(1812, 1000)
   tab.visit("/")
   tab.set_frame_rate(4)
+  tab.click("Put to sea")
   tab
 }
 

@@ -18,6 +18,11 @@ pub fn following(pixels: Vector, boat: Vector) -> Camera {
   aimed(pixels, scale, boat + at(lead.x.clamp(-most.x, most.x), lead.y.clamp(-most.y, most.y)))
 }
 
+// A closer view, which fills a canvas of any shape.
+pub fn on_the_town(pixels: Vector) -> Camera {
+  aimed(pixels, max(pixels.x / 1100.0, pixels.y / 720.0), at(880.0, 330.0))
+}
+
 pub fn is_cramped(pixels: Vector) -> Bool { fitting_scale(pixels) < least_pixels_per_unit }
 
 pub fn Camera.place_at(self, pixel: Vector) -> Vector { @corner + pixel / @pixels_per_unit }

@@ -89,8 +89,8 @@ fn draw_sail(pen: Pen, light: Light, dhow: Boat, wind: Wind, sailors: Crew) {
   peak = on_deck(dhow, 7.0, 0.0, 54.0) + aft * 21.0 + leeward * (9.0 * fullness)
   clew = on_deck(dhow, -4.0, 0.0, 9.0) + aft * 18.0
   yard = (tack + peak) / 2.0 - aft * 5.0 - at(0.0, 4.0)
-  leech = (peak + clew) / 2.0 + leeward * (8.0 + 14.0 * fullness)
-  foot = (clew + tack) / 2.0 + leeward * (14.0 * fullness)
+  leech = (peak + clew) / 2.0 + leeward * (13.0 + 9.0 * fullness)
+  foot = (clew + tack) / 2.0 + leeward * (7.0 + 7.0 * fullness)
 
   cloth = cloth_color(light, sailors).mixed(color(0x6e5a66), 0.45 * (1.0 - fullness))
   shading = pen.create_linear_gradient(yard.x, yard.y, clew.x, clew.y)

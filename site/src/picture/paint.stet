@@ -11,9 +11,11 @@ pub fn size_of(canvas: HTMLCanvasElement) -> Vector {
   at(F64(max(1, canvas.client_width)), F64(max(1, canvas.client_height)))
 }
 
-// Gives a pen that draws in the bay's own units, with `sharpness` dots to each pixel of the page.
-pub fn pen_for(canvas: HTMLCanvasElement, camera: Camera, sharpness: F64) -> Pen? {
-  scale = camera.pixels_per_unit * sharpness
+pub fn sharpness() -> F64 { min(window.device_pixel_ratio, 2.0) }
+
+// Gives a pen that draws in the bay's own units.
+pub fn pen_for(canvas: HTMLCanvasElement, camera: Camera, dots_per_pixel: F64) -> Pen? {
+  scale = camera.pixels_per_unit * dots_per_pixel
   dots = camera.span * scale
   (width, height) = (dots.x.round().to_int_clamped(1, 8000), dots.y.round().to_int_clamped(1, 8000))
   if canvas.width != width { canvas.width = width }

@@ -9,24 +9,31 @@ import ./paint { Pen }
 import ./sea
 import ./smoke
 
-pub fn draw(pen: Pen, race: Race, seconds: F64) {
+// Gives the seconds by which ripples, flames and flags move, unless the person wants them still.
+pub fn next_frame() -> F64 {
+  now = await Window.next_frame()
+  if Window.matches_media("(prefers-reduced-motion: reduce)") { 0.0 } else { now / 1000.0 }
+}
+
+pub fn draw(pen: Pen, race: Race, seconds: F64, has_marks: Bool = true) {
   light = Light(race.minute(), seconds)
+  own = race.entrant(player)
+  seen = race.signs(own.boat)
+
   sea.draw_ripples(pen, light)
-  marks.draw_landing(pen, seconds)
-  for plume in race.signs(race.entrant(player).boat).plumes { smoke.draw_plume(pen, light, plume) }
+  for entrant in race.entrants { dhow.draw_wake(pen, entrant.log.track, race.tick) }
+  if has_marks and not race.market.has_landed(player) {
+    marks.draw_landing(pen, seconds)
+    marks.draw_helm(pen, own, seen.pennant.wind)
+  }
+
+  for plume in seen.plumes { smoke.draw_plume(pen, light, plume) }
   for grill in race.evening.grills { smoke.draw_grill(pen, light, grill, race.tick) }
   draw_fleet(pen, light, race)
-  draw_names(pen, race)
+  if has_marks { draw_names(pen, race) }
 }
 
 fn draw_fleet(pen: Pen, light: Light, race: Race) {
-  for entrant in race.entrants { dhow.draw_wake(pen, entrant.log.track, race.tick) }
-
-  own = race.entrant(player)
-  if not race.market.has_landed(player) {
-    marks.draw_helm(pen, own, race.signs(own.boat).pennant.wind)
-  }
-
   var farthest_first: List<Crew> = copy Crew.all
   farthest_first.sort_with((a, b) => race.entrant(a).boat.place.y < race.entrant(b).boat.place.y)
   for each_crew in farthest_first {

@@ -38,18 +38,12 @@ task drop_pointer {
 fn animate(canvas: HTMLCanvasElement) {
   var scenery = Backdrop()
   loop {
-    now = await Window.next_frame()
+    seconds = await scene.next_frame()
     size = paint.size_of(canvas)
     @is_cramped = camera.is_cramped(size)
     follow_pointer(size)
-    sharpness = min(window.device_pixel_ratio, 2.0)
+    sharpness = paint.sharpness()
     pen = paint.pen_for(canvas, lens(size), sharpness) else return
-    seconds = if Window.matches_media("(prefers-reduced-motion: reduce)") {
-      0.0
-    } else {
-      now / 1000.0
-    }
-
     scenery.draw(pen, lens(size), sharpness, game.tonight)
     scene.draw(pen, game.tonight, seconds)
     if game.is_sailing {

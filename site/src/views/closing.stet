@@ -2,11 +2,13 @@
 import fields
 import extra/data_table { column }
 import ../game
+import ../records
 import ../rules/clock
 import ../rules/crew { Crew, player }
 import ../rules/standings { Standing }
 import ./chart_view { Chart }
 import ./market_board { Dot }
+import ./title { Best }
 
 table headline(rank: Int) -> Str {
   1    => "First to the grills!"
@@ -29,9 +31,13 @@ pub view Closing() {
       <h1 tabindex="-1" autofocus>{headline(own.rank else 0)}</h1>
       <p id="margin">{standings.margin(@rows, own)}</p>
       if own.rank is not none { <Receipt/> }
+      <Best number={number}/>
       <div class="row">
-        <button class="primary" on.click={game.prepare(number + 1)}>"Next evening"</button>
+        <button class="primary" on.click={game.prepare(records.after(number))}>
+          "Next evening"
+        </button>
         <button on.click={game.prepare(number)}>"Sail it again"</button>
+        <button on.click={game.go_ashore()}>"Menu"</button>
       </div>
     </section>
     <Chart/>

@@ -49,6 +49,11 @@ test "a well-sailed boat sells first, and the chart shows how it got there" {
   expect not tab.overflows_horizontally(css("html"))
   tab.click("Next evening")
   expect text_of(tab, "h1") == "Evening 2" and tab.count(css(".order s")) == 0
+
+  tab.reload()
+  expect tab.value("Evening") == "2"
+  tab.type("Evening", "1")
+  expect text_of(tab, "#best") == "Your best on this evening: home at 18:45, for 96,000 shillings."
 }
 
 test "a player who runs aground and gives up sells nothing, and can try the same evening again" {

@@ -1,0 +1,81 @@
+// The first screen: a picture of a race at dusk, how to sail, and which evening to sail on.
+import browser
+import ../game
+import ../picture/backdrop { Backdrop }
+import ../picture/camera
+import ../picture/paint
+import ../picture/scene
+import ../records { EveningNumber }
+import ../rules/bay
+import ../rules/clock
+import ../rules/crew { player }
+import ../rules/evening { Evening }
+import ../rules/geometry { at }
+import ../rules/race { Race }
+import ../rules/boat { Helm }
+import ./help { Lessons }
+
+// The picture is of a real race, stopped just as the wind is turning.
+fn posed_race() -> Race {
+  var posed = Race(Evening(1))
+  for (place, minutes) in [(at(1000.0, 705.0), 23), (at(1050.0, 400.0), 23), (bay.landing, 2)] {
+    for _ in 0..minutes * clock.ticks_per_minute {
+      posed.advance(Helm { course: posed.entrant(player).boat.place.bearing_to(place), sheet: 0.5 })
+    }
+  }
+
+  posed
+}
+
+fn animate(canvas: HTMLCanvasElement) {
+  posed = posed_race()
+  var scenery = Backdrop()
+  loop {
+    seconds = await scene.next_frame()
+    lens = camera.on_the_town(paint.size_of(canvas))
+    pen = paint.pen_for(canvas, lens, paint.sharpness()) else return
+    scenery.draw(pen, lens, paint.sharpness(), posed)
+    scene.draw(pen, posed, seconds, has_marks: false)
+  }
+}
+
+pub view Title() {
+  <div class="title">
+    <div class="stage">
+      <canvas
+        class="poster"
+        role="img"
+        aria-label="Dhows sailing toward Stone Town at dusk"
+        on.mount={await animate(element)}
+      ></canvas>
+    </div>
+    <section>
+      <h1>"Fish for the Evening Grills"</h1>
+      <p>
+        "Dusk off Zanzibar. The sea breeze is dying, the tide is running out, and three other dhows want the night market's best orders."
+      </p>
+      <EveningChooser/>
+      <Lessons/>
+    </section>
+  </div>
+}
+
+view EveningChooser() {
+  var chosen: EveningNumber? = records.next_evening()
+
+  <form class="chooser" on.submit={if @chosen is some(number) { game.prepare(number) }}>
+    <label>"Evening" <input inputmode="numeric" value={edit @chosen}/></label>
+    <button class="primary" autofocus disabled={@chosen is none}>"Put to sea"</button>
+  </form>
+  <Best number={@chosen else 0}/>
+}
+
+pub view Best(number: Int) {
+  <p class="hint" id="best">
+    if records.best_on(number) is some(best) {
+      "Your best on this evening: home at {clock.time_of_day(best.tick)}, for {best.takings.with_commas()} shillings."
+    } else {
+      "Each evening has its own wind and tide, the same for everyone."
+    }
+  </p>
+}

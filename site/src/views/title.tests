@@ -1,0 +1,33 @@
+import test_tabs { css, open_blank_tab, open_tab }
+import ../helpers { text_of }
+
+with test_tabs
+
+test "any evening can be chosen by its number, but not by anything else" {
+  tab = open_tab("/")
+  for mistake in ["", "0", "soon", "1000000"] {
+    tab.type("Evening", mistake)
+    expect tab.is_disabled("Put to sea")
+  }
+
+  tab.type("Evening", "37")
+  expect tab.is_focused("Evening")
+  tab.press("enter")
+  expect text_of(tab, "h1") == "Evening 37"
+}
+
+test "someone who comes back is offered the next evening, and can see their best" {
+  tab = open_blank_tab()
+  tab.store(:local, "records", `{"landings":[{"evening":4,"tick":4500,"takings":96000}]}`)
+  tab.visit("/")
+  expect tab.value("Evening") == "5"
+  tab.type("Evening", "4")
+  expect text_of(tab, "#best") == "Your best on this evening: home at 18:45, for 96,000 shillings."
+}
+
+test "the first screen fits a phone" {
+  tab = open_tab("/")
+  tab.resize(360, 740)
+  expect not tab.overflows_horizontally(css("html"))
+  expect tab.bounding_box("Put to sea").y < 690.0
+}
