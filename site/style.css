@@ -56,7 +56,7 @@ h1, h2, h3, p, dl, dd { margin: 0 }
 .callout button { flex: none; pointer-events: auto }
 
 aside { display: flex; flex-direction: column; gap: 0.9rem; padding: 1rem; overflow-y: auto }
-aside > header { display: flex; align-items: center; gap: 0.8rem }
+aside > header { display: flex; align-items: center; gap: 0.5rem }
 aside h1 { font-size: 1.35rem }
 aside h2 { font-size: 1.15rem }
 #grills, .yard, .hint { color: var(--muted-foreground); font-size: 0.8rem }

@@ -4,6 +4,7 @@ import widgets/toasts
 import ./game
 import ./keys
 import ./rules/clock
+import ./sound
 import ./views/bay_view { Bay }
 import ./views/closing { Closing }
 import ./views/helm_panel { HelmPanel }
@@ -46,6 +47,15 @@ view Heading() {
       </p>
     </div>
     <p role="timer" aria-label="Time of day">{clock.time_of_day(game.tonight.tick)}</p>
+    <button
+      class="icon"
+      aria-label="Sound"
+      title="Sound"
+      aria-pressed={sound.is_on}
+      on.click={sound.toggle()}
+    >
+      <Icon name={if sound.is_on { icons.volume_2 } else { icons.volume_x }}/>
+    </button>
     <button
       class="icon"
       aria-label="Pause"

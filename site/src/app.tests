@@ -103,3 +103,12 @@ test "the tide falls and uncovers a bank, while the grills are lit and their smo
   // Juma's grill is at 320 across, and the land breeze is blowing straight down the picture.
   expect tab.color_at(the_bay(), 322.0, 350.0).r > tab.color_at(the_bay(), 360.0, 350.0).r + 50
 }
+
+test "sound that's turned off stays off" {
+  tab = at_the_start()
+  expect tab.attribute("Sound", "aria-pressed") == "true"
+  tab.click("Sound")
+  tab.reload()
+  tab.click("Put to sea")
+  expect tab.attribute("Sound", "aria-pressed") == "false"
+}

@@ -7,8 +7,10 @@ import ./rules/clock
 import ./rules/crew { Crew, player }
 import ./rules/evening { Evening }
 import ./rules/geometry { Vector }
+import ./rules/market { Arrival }
 import ./rules/race { Race }
 import ./rules/tiller { Control, Tiller }
+import ./sound
 
 // Once the player has landed or given up, the rest of the race is hurried along.
 pub type Phase = title | ready | sailing | paused | hurrying | over
@@ -55,21 +57,25 @@ fn advance() {
   }
 
   @tonight.advance(helm)
-  for arrival in @tonight.market.arrivals[landed_before..] {
-    takings = @tonight.market.takings(arrival.crew)
-    if arrival.crew == player {
-      records.note(Landing { evening: @tonight.evening.number, tick: arrival.tick, takings })
-      @phase = :hurrying
-    } else if @is_sailing {
-      toasts.show(
-        "{arrival.crew.title} is in, and sells for {takings.with_commas()} shillings.",
-        duration: 4s,
-      )
-    }
+  for arrival in copy @tonight.market.arrivals[landed_before..] { welcome(arrival) }
+  if @is_sailing and @tonight.evening.grills.any(grill => grill.lit_at == @tonight.tick) {
+    sound.grill_lit(@tonight.lit_grills().size)
   }
 
   are_rivals_in = Crew.all.all(other => other == player or @tonight.market.has_landed(other))
   if @tonight.is_over() or (@phase == :hurrying and are_rivals_in) { @phase = :over }
+}
+
+fn welcome(arrival: Arrival) {
+  takings = @tonight.market.takings(arrival.crew)
+  if arrival.crew == player {
+    records.note(Landing { evening: @tonight.evening.number, tick: arrival.tick, takings })
+    sound.player_landed()
+    @phase = :hurrying
+  } else if @is_sailing {
+    toasts.show("{arrival.crew.title} is in, and sells for {takings.with_commas()} shillings.")
+    sound.rival_landed()
+  }
 }
 
 task keep_time {
