@@ -1,4 +1,4 @@
-import test_tabs { wait }
+import test_tabs { css, open_blank_tab, wait }
 import ./helpers { at_the_start, reading, text_of, the_bay, under_way }
 
 with test_tabs
@@ -111,4 +111,43 @@ test "sound that's turned off stays off" {
   tab.reload()
   tab.click("Put to sea")
   expect tab.attribute("Sound", "aria-pressed") == "false"
+}
+
+test "the keys still work the boat after a button has been clicked" {
+  tab = under_way()
+  tab.click("Sound")
+  tab.press("space")
+  wait(6s)
+  expect tab.is_visible("Sail to port") and tab.attribute("Sound", "aria-pressed") == "false"
+
+  // This button is disabled while it still has the focus.
+  tab.click("Wear round")
+  wait(1s)
+  tab.press("p")
+  expect tab.is_visible("Sail on")
+  tab.press("p")
+  expect not tab.is_visible("Sail on")
+}
+
+test "on a phone, the helm is in reach, and a finger steers until its touch is canceled" {
+  tab = open_blank_tab()
+  tab.add_touch_screen()
+  tab.resize(390, 800)
+  tab.visit("/")
+  tab.set_frame_rate(4)
+  tab.tap("Put to sea")
+  tab.tap("Cast off")
+  wear = tab.bounding_box("Wear round")
+  expect wear.y + wear.height < 800.0 and not tab.overflows_horizontally(css("html"))
+
+  // This is a boat's length or two to the left. If the touch stuck, the boat would circle there.
+  tab.finger_down(the_bay(), 270.0, 499.0)
+  tab.cancel_touch()
+  wait(7s)
+  expect reading(tab, "off-wind").is_near(58.0, 6.0) and reading(tab, "speed") > 3.0
+}
+
+test "nothing that's clicked or typed at random breaks the page" {
+  set_time_limit(180s)
+  under_way().run_random_steps(40)
 }

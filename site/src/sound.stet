@@ -26,7 +26,8 @@ fn pluck(degrees: [Int]) {
   for i, degree in degrees {
     semitones = 12 * (degree / scale.size) + scale[degree % scale.size]
     start = context.current_time + 0.13 * F64(i)
-    tone = OscillatorNode(context, frequency: 146.83 * (F64(semitones) / 12.0).exp2(), type: :triangle)
+    tone =
+      OscillatorNode(context, frequency: 146.83 * (F64(semitones) / 12.0).exp2(), type: :triangle)
     volume = GainNode(context)
     volume.gain.set_value_at_time(0.12, start)
     volume.gain.exponential_ramp_to_value_at_time(0.001, start + 1.2)

@@ -8,7 +8,7 @@ import ./signs { Signs }
 import ./soundings
 import ./wind { Wind }
 
-// All that a skipper is told. The page shows the player each of these things too.
+// All that a skipper is told: the boat's state, the signs of the wind, the time and the tide.
 pub data Outlook { boat: Boat, signs: Signs, minute: F64, high_water: F64 }
 
 // A point on a route, with the way that the boat got there.

@@ -14,8 +14,11 @@ var pointer: Vector? = none
 var is_cramped = false
 var shows_whole_bay = false
 
+// Even a small screen shows the whole bay at first, so that the player can see where to go.
 fn lens(size: Vector) -> Camera {
-  if @shows_whole_bay { camera.whole_bay(size) } else { camera.following(size, game.dhow.place) }
+  if @shows_whole_bay or game.phase == :ready { return camera.whole_bay(size) }
+
+  camera.following(size, game.dhow.place)
 }
 
 fn point(event: PointerEvent) {
@@ -66,7 +69,7 @@ pub view Bay() {
     on.pointercancel={@pointer = none}
     on.mount={await animate(element)}
   ></canvas>
-  if @is_cramped {
+  if @is_cramped and game.phase != :ready {
     <button
       class="icon zoom"
       aria-label="Show the whole bay"

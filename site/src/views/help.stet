@@ -1,4 +1,4 @@
-// How to sail, which is shown while the race is paused.
+// How to sail, which is shown on the first screen and during a pause.
 import icons { Icon }
 import widgets/dialog
 import ../game
@@ -36,7 +36,11 @@ pub view Lessons() {
 }
 
 pub view Paused() {
-  <dialog.Dialog class="paused" aria-label="Paused" on.close={game.sail_on()}>
+  <dialog.Dialog
+    aria-label="Paused"
+    on.close={game.sail_on()}
+    on.keydown={if event.key == "p" and not event.repeat { game.sail_on() }}
+  >
     <h2>"Paused"</h2>
     <Lessons/>
     <div class="row">

@@ -1,5 +1,6 @@
 // The cooks' orders, and who has filled them so far.
 import ../game
+import ../rules/clock
 import ../rules/crew { Crew, player }
 import ../rules/market { Fish, Order }
 
@@ -7,7 +8,7 @@ pub view MarketBoard() {
   <section class="board" aria-label="Orders">
     <h2>"Orders at Forodhani"</h2>
     <p class="hint">
-      "Shillings a basket, to the first boat that lands one. Dots show who has that fish."
+      "Shillings a basket, to the first boat that lands one. Dots show who has it. Buying ends at {clock.time_of_day(clock.closing_tick)}."
     </p>
     <ul>
       for fish in Fish.all { <FishOrders fish={fish}/> }
