@@ -30,7 +30,10 @@ pub fn draw(pen: Pen, race: Race, seconds: F64, has_marks: Bool = true) {
   for plume in seen.plumes { smoke.draw_plume(pen, light, plume) }
   for grill in race.evening.grills { smoke.draw_grill(pen, light, grill, race.tick) }
   draw_fleet(pen, light, race)
-  if has_marks { draw_names(pen, race) }
+  if has_marks {
+    for grill in race.lit_grills() { smoke.announce(pen, grill, race.tick) }
+    draw_names(pen, race)
+  }
 }
 
 fn draw_fleet(pen: Pen, light: Light, race: Race) {

@@ -13,6 +13,7 @@ pub fn draw(pen: Pen, camera: Camera, light: Light, tide: F64) {
   draw_shallows(pen, camera, light, tide)
   draw_dry_ground(pen, camera, light, tide)
   draw_coral_heads(pen, light, tide)
+  draw_nets(pen, light)
 }
 
 fn draw_deep_water(pen: Pen, camera: Camera, light: Light) {
@@ -92,5 +93,14 @@ fn draw_coral_heads(pen: Pen, light: Light, tide: F64) {
       style = if share < shoal.share_above(tide) { dry[i % 3] } else { wet }
       paint.disc(pen, place, 1.6 + 2.8 * scatter(i, n + 40), style)
     }
+  }
+}
+
+// A wide window shows more sea than a boat may sail on, so lines of net floats mark the limits.
+fn draw_nets(pen: Pen, light: Light) {
+  for x in [-6.0, bay.width + 6.0] {
+    net = [at(x, bay.beach_y(x, 2.0)), at(x, bay.height)]
+    paint.line(pen, net, light.falling_on(0xffffff, alpha: 0.35), 1.2)
+    paint.line(pen, net, light.falling_on(0xffa060), 6.0, dashes: [0.1, 22.0])
   }
 }

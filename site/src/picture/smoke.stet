@@ -49,7 +49,6 @@ pub fn draw_grill(pen: Pen, light: Light, grill: Grill, tick: Int) {
   paint.glow(pen, grill.place, 30.0 + 26.0 * light.dusk + 2.0 * flicker, 0xff8c32, 0.75)
   draw_flame(pen, grill.place, 6.0, flicker, "#ff7a2e")
   draw_flame(pen, grill.place, 3.2, -flicker, "#fff0a8")
-  if grill.lit_at > 0 { announce(pen, grill, clock.minutes(tick - grill.lit_at)) }
 }
 
 fn draw_flame(pen: Pen, base: Vector, size: F64, flicker: F64, style: Str) {
@@ -65,8 +64,9 @@ fn draw_flame(pen: Pen, base: Vector, size: F64, flicker: F64, style: Str) {
 }
 
 // A ring and a name draw the eye to a grill that has just been lit.
-fn announce(pen: Pen, grill: Grill, minutes_lit: F64) {
-  if minutes_lit > 3.5 { return }
+pub fn announce(pen: Pen, grill: Grill, tick: Int) {
+  minutes_lit = clock.minutes(tick - grill.lit_at)
+  if grill.lit_at == 0 or minutes_lit > 3.5 { return }
 
   pen.global_alpha = 1.0 - ramp(minutes_lit, 0.0, 1.5)
   paint.ring(pen, grill.place, 10.0 + 45.0 * minutes_lit, "#ffd9a0", 3.0)

@@ -9,7 +9,7 @@ pub table Advice | is_urgent: Bool | words: Str {
   bearing_away   | false           | "Bearing away, to bring the wind astern…"
   swinging       | false           | "Walking the yard round the mast…"
   aground        | true            | "We're aground! Steer for darker water."
-  leaving        | true            | "That's the open sea. Turn back for the market!"
+  leaving        | true            | "That's the edge of the bay. Turn back for the market!"
   in_irons       | true            | "Too near the wind! Steer out of the red wedge."
   surf_ahead     | true            | "Surf ahead! Keep outside the white line."
   backed         | true            | "The sail is against the mast. Wear round, if there's room."
