@@ -35,7 +35,7 @@ h1, h2, h3, p, dl, dd { margin: 0 }
 .voyage { display: grid; grid-template: minmax(0, 1fr) / minmax(0, 1fr) 19.5rem; height: 100dvh }
 .stage { position: relative; user-select: none }
 .bay { position: absolute; width: 100%; height: 100%; touch-action: none; cursor: crosshair }
-.zoom { position: absolute; right: 0.6rem; bottom: 0.6rem; background: var(--card) }
+.zoom { position: absolute; right: 0.6rem; top: 0.8rem; background: var(--card) }
 
 .callout {
   position: absolute;
@@ -151,5 +151,6 @@ aside h2 { font-size: 1.15rem }
   .voyage { grid-template: minmax(16rem, calc(100dvh - 16rem)) auto / minmax(0, 1fr); height: auto }
   .toasts { --toasts-inset: 4rem 1rem auto auto }
   .callout { font-size: 0.9rem }
+  .zoom + .callout { right: 3.4rem }
   aside { gap: 0.6rem; padding: 0.6rem 0.8rem }
 }

@@ -140,8 +140,9 @@ test "on a phone, the helm is in reach, and a finger steers until its touch is c
   wear = tab.bounding_box("Wear round")
   expect wear.y + wear.height < 800.0 and not tab.overflows_horizontally(css("html"))
 
-  // This is a boat's length or two to the left. If the touch stuck, the boat would circle there.
-  tab.finger_down(the_bay(), 270.0, 499.0)
+  // The touch is a boat's length to the left. If it stuck, the boat would circle there.
+  tab.tap("Show the whole bay")
+  tab.finger_down(the_bay(), 340.0, 523.0)
   tab.cancel_touch()
   wait(7s)
   expect reading(tab, "off-wind").is_near(58.0, 6.0) and reading(tab, "speed") > 3.0
@@ -150,4 +151,17 @@ test "on a phone, the helm is in reach, and a finger steers until its touch is c
 test "nothing that's clicked or typed at random breaks the page" {
   set_time_limit(180s)
   under_way().run_random_steps(40)
+}
+
+test "the green band and the red wedge are where the wind puts them" {
+  tab = at_the_start()
+  wait(500ms)
+
+  // At 101 degrees off the wind, the best sheet is (101 - 45) / 130 of the way out.
+  (band, track) = (tab.bounding_box(css(".trim-band")), tab.bounding_box(css(".trim-track")))
+  expect text_of(tab, "#off-wind") == "101°"
+  expect ((band.x + band.width / 2.0 - track.x) / track.width).is_near(0.43, 0.01)
+
+  // The boat is at (1348, 920), and the sea breeze comes from below it.
+  expect tab.color_at(the_bay(), 1344.0, 972.0).r > tab.color_at(the_bay(), 1385.0, 962.0).r + 40
 }
