@@ -53,6 +53,20 @@ pub fn Boat.sailed(self, helm: Helm, wind: Wind, tide: F64) -> Boat {
   claim if @heading == wind.from { result.knots <= @knots }
   claim if @off_wind(wind) <= sail.no_go { result.knots <= @knots }
 
+  // That figure is the ground that it covers. Unless it has stopped, it goes that far along its
+  // heading, or as near there as the edge of the bay allows. Nothing else moves a boat.
+  spec run = toward(@heading) * (result.knots * (units_per_mile / 60.0) * minutes_per_tick)
+  claim identical(result.place, bay.kept_inside(@place + run))
+    or (result.knots == 0.0 and identical(result.place, @place))
+
+  // This one goes by the distance itself, so it needs sines, which the prover can't follow.
+  tested claim if bay.is_inside(@place) {
+    @place.distance_to(result.place) / units_per_mile <= result.knots / 3600.0 + 1e-9
+  }
+
+  // A boat that's touching the bottom can only scrape along.
+  claim if @is_aground { result.knots <= dragging_knots }
+
   // The sail only changes side at the end of a swing, which counts up a tick at a time from 0, and
   // during which the boat gains no speed.
   claim if result.side != @side { @rig is :swinging(done) and done + 1 >= swing_ticks }
@@ -116,10 +130,12 @@ fn slowed(knots: Knots, loss_per_minute: F64) -> Knots {
   Knots.of(knots - loss_per_minute * minutes_per_tick) else 0.0
 }
 
-// Gives the boat's next place, the speed that the bottom leaves it, and whether it's touching.
-fn Boat.moved(self, knots: Knots, tide: F64) -> (Vector, Knots, Bool) {
-  claim result.1 <= knots
+// Gives the boat's next place, the speed at which it gets there, and whether it's then touching.
+fn Boat.moved(self, free_knots: Knots, tide: F64) -> (Vector, Knots, Bool) {
+  claim result.1 <= free_knots
 
+  is_held_back = @is_aground and free_knots > dragging_knots
+  knots: Knots = if is_held_back { dragging_knots } else { free_knots }
   step = toward(@heading) * (knots * units_per_knot_minute * minutes_per_tick)
   ahead = bay.kept_inside(@place + step)
   bed = bay.bed_height(ahead)
@@ -128,5 +144,5 @@ fn Boat.moved(self, knots: Knots, tide: F64) -> (Vector, Knots, Bool) {
   // Dry ground stops a boat, though one that the tide has left there can be dragged downhill.
   if bed >= tide and bed > bay.bed_height(@place) { return (@place, 0.0, true) }
 
-  (ahead, if knots > dragging_knots { dragging_knots } else { knots }, true)
+  (ahead, knots, true)
 }

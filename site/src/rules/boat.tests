@@ -74,3 +74,18 @@ test "a boat drags in the shallows, stops at dry ground, and can sail off again"
 test "a boat can't sail out of the picture" {
   expect held(at_full_speed(180.0), trimmed(180.0), 3600).place.y == 984.0
 }
+
+test "a boat covers the ground that its speed says, afloat or dragging" {
+  var boat = Boat(at(60.0, 575.0), 90.0, from_town), ticks_dragging = 0
+  for _ in 0..1800 {
+    next = boat.sailed(trimmed(90.0), from_town, 3.0)
+
+    // A mile is 141 units, and an hour is 3,600 ticks.
+    expect (boat.place.distance_to(next.place) / 141.0 * 3600.0).is_near(next.knots, 1e-9)
+    if boat.is_aground { expect next.knots <= 1.2 }
+    if boat.is_aground and next.knots == 1.2 { ticks_dragging += 1 }
+    boat = next
+  }
+
+  expect ticks_dragging > 60
+}
