@@ -76,11 +76,18 @@ pub fn Boat.sailed(self, helm: Helm, wind: Wind, tide: F64) -> Boat {
 
   claim if @rig is :swinging(_) { result.knots <= @knots }
 
+  // A swing only begins with the wind astern. A wear can't be called off, and until the sail has
+  // changed side, the boat is turned toward a dead run, whatever the helm asks for.
+  claim if result.rig is :swinging(_) and @rig is not :swinging(_) { @off_wind(wind) >= 165.0 }
+  claim if @rig == :set { (result.rig != :set) == helm.wears }
+  claim if @rig != :set { (result.rig == :set) == (result.side != @side) }
+  claim if @rig != :set { result.heading == @turned_toward(wind.downwind()) }
+
   (rig, side) = @next_rig(helm, wind)
   (place, knots, is_aground) = @moved(@next_knots(wind), tide)
   Boat {
     place,
-    heading: @next_heading(helm, wind),
+    heading: @turned_toward(if @rig == :set { helm.course } else { wind.downwind() }),
     knots,
     sheet: @next_sheet(helm),
     side,
@@ -100,8 +107,7 @@ fn Boat.next_rig(self, helm: Helm, wind: Wind) -> (Rig, Side) {
 }
 
 // The rudder bites better with speed, but an oar can pull round even a boat that has stopped.
-fn Boat.next_heading(self, helm: Helm, wind: Wind) -> Bearing {
-  course = if @rig == :set { helm.course } else { wind.downwind() }
+fn Boat.turned_toward(self, course: Bearing) -> Bearing {
   most = (32.0 + 6.0 * min(@knots, 5.0)) * minutes_per_tick
   bearing(@heading + turn(@heading, course).clamp(-most, most))
 }

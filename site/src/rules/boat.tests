@@ -89,3 +89,20 @@ test "a boat covers the ground that its speed says, afloat or dragging" {
 
   expect ticks_dragging > 60
 }
+
+type Degrees = Int where 0 <= it < 360
+
+test "no helm gets a boat through a wear without running downwind" (from: Degrees, asked: Degrees) {
+  helm = Helm { ..trimmed(bearing(F64(asked))), wears: true }
+  var boat = Boat(at(750.0, 600.0), bearing(F64(from)), from_town), ticks_running = 0
+  side = boat.side
+  for _ in 0..600 {
+    next = boat.sailed(helm, from_town, flood)
+    if next.side != side { break }
+    if next.off_wind(from_town) >= 165.0 and next.place.y > boat.place.y { ticks_running += 1 }
+    boat = next
+  }
+
+  expect boat.sailed(helm, from_town, flood).side != side
+  expect ticks_running >= 180
+}
