@@ -27,8 +27,39 @@ pub type Market { pub readonly orders: List<Order>, pub readonly arrivals: List<
   claim every later in 0..@orders.size {
     every earlier in 0..later { @orders[earlier].price >= @orders[later].price }
   }
+  // An order is only ever filled by a boat that has landed that fish.
+  claim every order in @orders {
+    order.filled_by is none
+      or any arrival in @arrivals { has_sold(arrival, order) and arrival.hold.has(order.fish) }
+  }
+  // One basket never fills two orders.
+  claim every later, order in @orders {
+    every earlier in 0..later {
+      if order.filled_by is not none and @orders[earlier].fish == order.fish {
+        @orders[earlier].filled_by != order.filled_by
+      }
+    }
+  }
+  // No boat is passed over. If it brought an order's fish, then it or an earlier boat has filled
+  // that order, unless its basket went to one that's further up the queue.
+  claim every n, arrival in @arrivals {
+    every i, order in @orders {
+      if arrival.hold.has(order.fish) {
+        (any m in 0..=n { has_sold(@arrivals[m], order) })
+          or (any j in 0..i {
+            @orders[j].fish == order.fish and has_sold(arrival, @orders[j])
+          })
+      }
+    }
+  }
+
+spec fn has_sold(arrival: Arrival, order: Order) -> Bool { order.filled_by == arrival.crew }
 
 pub fn Market.new(orders: [Order]) -> Market {
+  require orders.all(order => order.filled_by is none)
+
+  claim is_permutation(result.orders, orders) and result.arrivals.is_empty()
+
   Market { orders: orders.sorted_by(order => order.price).reversed() }
 }
 
