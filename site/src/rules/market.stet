@@ -67,6 +67,19 @@ pub fn Market.has_landed(self, crew: Crew) -> Bool {
   @arrivals.any(arrival => arrival.crew == crew)
 }
 
+// The earlier market's landings still stand, and its orders differ only in that open ones may have
+// been filled, by boats that have landed since.
+pub spec fn Market.follows_from(self, earlier: Market) -> Bool {
+  earlier.arrivals.is_prefix_of(@arrivals)
+    and @orders.size == earlier.orders.size
+    and every i, order in earlier.orders {
+      @orders[i] == order
+        or (@orders[i].filled_by is some(seller)
+          and not earlier.has_landed(seller)
+          and order == Order { ..@orders[i], filled_by: none })
+    }
+}
+
 // Sells a boat's catch, unless it has landed already.
 pub fn Market.land(edit self, arrival: Arrival) {
   spec before = old @orders

@@ -21,8 +21,32 @@ pub type Race {
   pub readonly market: Market,
   pub readonly tick: Int = 0,
 }
+  // Each crew has one boat, which carries the catch that it set off with.
+  claim @entrants.size == Crew.all.size and @evening.entries.size == Crew.all.size
+  claim every i, entrant in @entrants {
+    Int(entrant.crew) == i and entrant.hold == @evening.entries[i].hold
+  }
+  // A boat has sold if it has reached the jetty, and only then.
+  claim every entrant in @entrants { @market.has_landed(entrant.crew) == is_at_jetty(entrant) }
+  // What it sold is that same catch.
+  claim every arrival in @market.arrivals {
+    arrival.hold == @evening.entries[Int(arrival.crew)].hold
+  }
+  // Nothing undoes a landing, or changes what a cook ordered or who has filled it.
+  claim every method {
+    identical(@evening, old @evening) and @market.follows_from(old @market)
+  }
+
+spec fn is_at_jetty(entrant: Entrant) -> Bool { distance_out(entrant) <= bay.landing_radius }
+spec fn distance_out(entrant: Entrant) -> F64 { entrant.boat.place.distance_to(bay.landing) }
 
 pub fn Race.new(evening: Evening) -> Race {
+  require evening.entries.map(entry => entry.crew) == Crew.all
+  require evening.entries.all(entry => entry.start.distance_to(bay.landing) > bay.landing_radius)
+
+  claim identical(result.evening, evening) and result.tick == 0
+  claim is_permutation(result.market.orders, evening.orders) and result.market.arrivals.is_empty()
+
   entrants = evening.entries.map(entry => {
     wind = evening.weather.wind_at(entry.start, 0.0)
     dhow = Boat(entry.start, entry.start.bearing_to(bay.landing), wind)
@@ -107,6 +131,16 @@ pub fn Race.advance(edit self, players_helm: Helm) {
     }
   }
 
+  // The clock moves on by a tick, and the boats that land are entered at that time. If several
+  // land together, the one that's further in sells first.
+  claim if before.is_over() { identical(self, before) } else { @tick == before.tick + 1 }
+  claim are_landings(@market.arrivals[before.market.arrivals.size..], @entrants, @tick)
+
+  // Only a landing changes the market.
+  claim if @market.arrivals.size == before.market.arrivals.size {
+    identical(@market, before.market)
+  }
+
   if @is_over() { return }
 
   @entrants = @entrants.map(entrant => @sailed(entrant, players_helm))
@@ -126,13 +160,65 @@ fn Race.sailed(self, entrant: Entrant, players_helm: Helm) -> Entrant {
 
 // If two boats get home in the same tick, the one that's further in is first.
 fn land_arrivals(edit stalls: Market, entrants: [Entrant], tick: Int) {
+  proved require entrants.size == Crew.all.size
+  proved require every i, entrant in entrants { Int(entrant.crew) == i }
+
+  spec before = old stalls
+  claim stalls.follows_from(before)
+  claim if stalls.arrivals.size == before.arrivals.size { identical(stalls, before) }
+  claim every entrant in entrants {
+    stalls.has_landed(entrant.crew) == (before.has_landed(entrant.crew) or is_at_jetty(entrant))
+  }
+
+  claim are_landings(stalls.arrivals[before.arrivals.size..], entrants, tick)
+
   var home = entrants.filter(
     entrant => to_go(entrant) <= bay.landing_radius and not stalls.has_landed(entrant.crew)
   )
   home.sort_with((a, b) => to_go(a) < to_go(b))
-  for entrant in home {
+  prove every entrant in home {
+    identical(entrants[Int(entrant.crew)], entrant)
+      and is_at_jetty(entrant)
+      and not before.has_landed(entrant.crew)
+  }
+
+  prove every entrant in entrants {
+    if is_at_jetty(entrant) and not before.has_landed(entrant.crew) {
+      any other in home { other.crew == entrant.crew }
+    }
+  }
+
+  prove every later in 0..home.size {
+    every earlier in 0..later { home[earlier].crew != home[later].crew }
+  }
+
+  prove every later in 0..home.size {
+    every earlier in 0..later { distance_out(home[earlier]) <= distance_out(home[later]) }
+  }
+
+  for done, entrant in home {
+    invariant stalls.follows_from(before)
+    invariant if done == 0 { identical(stalls, before) }
+    invariant stalls.arrivals.size == before.arrivals.size + done
+    invariant every n in 0..done {
+      stalls.arrivals[before.arrivals.size + n]
+        == Arrival { crew: home[n].crew, tick, hold: home[n].hold }
+    }
+
     stalls.land(Arrival { crew: entrant.crew, tick, hold: entrant.hold })
   }
 }
 
 fn to_go(entrant: Entrant) -> F64 { entrant.boat.place.distance_to(bay.landing) }
+
+// Each arrival is a boat's own catch at this tick, and one that's further in comes earlier.
+spec fn are_landings(arrivals: [Arrival], entrants: [Entrant], tick: Int) -> Bool {
+  entrants.size == Crew.all.size and every n, arrival in arrivals {
+    arrival.tick == tick
+      and arrival.hold == entrants[Int(arrival.crew)].hold
+      and every earlier in 0..n {
+        distance_out(entrants[Int(arrivals[earlier].crew)])
+          <= distance_out(entrants[Int(arrival.crew)])
+      }
+  }
+}
