@@ -28,6 +28,7 @@ pub fn toward(degrees: F64) -> Vector {
 pub fn turn(from: Bearing, to: Bearing) -> F64 {
   claim -180.0 <= result <= 180.0
   claim if from == to { result == 0.0 }
+  claim result == to - from or result == to - from - 360.0 or result == to - from + 360.0
 
   change = to - from
   if change > 180.0 { change - 360.0 } else if change < -180.0 { change + 360.0 } else { change }

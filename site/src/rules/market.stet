@@ -64,6 +64,8 @@ pub fn Market.new(orders: [Order]) -> Market {
 }
 
 pub fn Market.has_landed(self, crew: Crew) -> Bool {
+  claim result == any arrival in @arrivals { arrival.crew == crew }
+
   @arrivals.any(arrival => arrival.crew == crew)
 }
 

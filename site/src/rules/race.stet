@@ -47,6 +47,13 @@ pub fn Race.new(evening: Evening) -> Race {
   claim identical(result.evening, evening) and result.tick == 0
   claim is_permutation(result.market.orders, evening.orders) and result.market.arrivals.is_empty()
 
+  // Every boat sets off alike, pointing at the jetty and trimmed to its own pennant.
+  claim every i, entry in evening.entries {
+    spec dhow = Boat(entry.start, entry.start.bearing_to(bay.landing), result.wind_at(entry.start))
+    identical(result.entrants[i].boat, dhow)
+      and identical(result.entrants[i].helm, Helm { course: dhow.heading, sheet: dhow.sheet })
+  }
+
   entrants = evening.entries.map(entry => {
     wind = evening.weather.wind_at(entry.start, 0.0)
     dhow = Boat(entry.start, entry.start.bearing_to(bay.landing), wind)
@@ -59,17 +66,39 @@ pub fn Race.new(evening: Evening) -> Race {
 
 pub fn Race.entrant(self, crew: Crew) -> read Entrant { @entrants[Int(crew)] }
 pub fn Race.minute(self) -> F64 { clock.minutes(@tick) }
-pub fn Race.tide(self) -> F64 { bay.tide(@evening.high_water, @minute()) }
+
+pub fn Race.tide(self) -> F64 {
+  claim identical(result, bay.tide(@evening.high_water, F64(@tick) / 60.0))
+
+  bay.tide(@evening.high_water, @minute())
+}
 
 pub fn Race.lit_grills(self) -> List<Grill> {
+  claim every grill in @evening.grills {
+    if grill.lit_at <= @tick {
+      any lit in result { identical(lit, grill) }
+    }
+  }
+
+  claim every lit in result {
+    lit.lit_at <= @tick and any grill in @evening.grills { identical(lit, grill) }
+  }
+
   @evening.grills.filter(grill => grill.lit_at <= @tick)
 }
 
 pub fn Race.is_over(self) -> Bool {
-  @tick >= clock.closing_tick or @market.arrivals.size == @entrants.size
+  claim result
+    == (@tick >= clock.closing_tick or every entrant in @entrants { is_at_jetty(entrant) })
+
+  @tick >= clock.closing_tick or @entrants.all(entrant => @market.has_landed(entrant.crew))
 }
 
-fn Race.wind_at(self, place: Vector) -> Wind { @evening.weather.wind_at(place, @minute()) }
+fn Race.wind_at(self, place: Vector) -> Wind {
+  claim identical(result, @evening.weather.wind_at(place, F64(@tick) / 60.0))
+
+  @evening.weather.wind_at(place, @minute())
+}
 
 // All that can be seen of the wind from a boat. The page draws the smoke and the pennants from
 // this, and the rivals steer by it.
@@ -87,6 +116,8 @@ pub fn Race.signs(self, dhow: Boat) -> Signs {
 fn Race.sign_at(self, place: Vector) -> Sign { Sign { place, wind: @wind_at(place) } }
 
 fn Race.helm_for(self, entrant: Entrant, players_helm: Helm) -> Helm {
+  claim if entrant.crew == player { identical(result, players_helm) }
+
   if entrant.crew == player { return players_helm }
   if entrant.boat.rig != :set or not skipper.is_looking(entrant.crew, @tick) {
     return Helm { ..entrant.helm, wears: false }
@@ -128,6 +159,13 @@ pub fn Race.advance(edit self, players_helm: Helm) {
           before.tide(),
         ),
       )
+    }
+  }
+
+  // A skipper remembers only the last helm, so no other news of the wind can reach a later tick.
+  claim every i, entrant in before.entrants {
+    if not before.is_over() and not before.market.has_landed(entrant.crew) {
+      identical(@entrants[i].helm, before.helm_for(entrant, players_helm))
     }
   }
 

@@ -81,3 +81,26 @@ test "a boat that only holds its first course meets a reef on nearly every eveni
 
   expect clear_runs <= 2
 }
+
+test "the takings are the orders that a boat filled, and 2,000 for each other basket" (
+  number: Int,
+  crews: List<Crew>,
+) {
+  tonight = Evening(number)
+  var stalls = Market(tonight.orders)
+  for tick, crew in crews {
+    stalls.land(Arrival { crew, tick, hold: tonight.entries[Int(crew)].hold })
+  }
+
+  for crew in Crew.all {
+    filled = stalls.orders.filter(order => order.filled_by == crew)
+    baskets = if crews.has(crew) { 4 } else { 0 }
+    expect stalls.takings(crew) == filled.sum(order => order.price) + 2000 * (baskets - filled.size)
+  }
+}
+
+test "every evening makes a race, with four boats at sea and every order open" (number: Int) {
+  race = Race(Evening(number))
+  expect not race.is_over() and race.entrants.all(entrant => bay.is_inside(entrant.boat.place))
+  expect race.market.orders.size == 12 and race.market.orders.all(order => order.filled_by is none)
+}
