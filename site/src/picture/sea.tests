@@ -1,0 +1,86 @@
+import test_tabs { TestColor }
+import ../rules/geometry { toward }
+import ./lookout { Lookout, distance_to_line }
+
+with test_tabs
+
+// A place where the bed is at some level, and one unit's step from there toward deeper water.
+data Edge { place: Vector, seaward: Vector }
+
+// This sounds the bed as a keel does, and knows nothing of how its outlines are drawn.
+fn edges_at(level: F64) -> List<Edge> {
+  var edges = List<Edge>()
+  for x in 20..1500 by 20 {
+    for quarter in 4 * 270..4 * 985 {
+      (place, next) = (at(F64(x), F64(quarter) / 4.0), at(F64(x), F64(quarter + 1) / 4.0))
+      if (bay.bed_height(place) > level) == (bay.bed_height(next) > level) { continue }
+
+      fall = at(drop(place, at(0.5, 0.0)), drop(place, at(0.0, 0.5)))
+      seaward = fall / fall.length()
+
+      // A crest that has only just reached the level is too small to have an inside.
+      if bay.bed_height(place - seaward * 4.0) > level { edges.push(Edge { place, seaward }) }
+    }
+  }
+
+  edges
+}
+
+fn drop(place: Vector, step: Vector) -> F64 {
+  bay.bed_height(place - step) - bay.bed_height(place + step)
+}
+
+// Boats, smoke, firelight, palms and the jetty are all drawn over the water.
+fn is_in_the_open(lookout: Lookout, place: Vector) -> Bool {
+  is_smoky = lookout.truth.lit_grills().any(grill => {
+    end = grill.place + toward(lookout.wind_at(grill.place).downwind()) * 210.0
+    place.distance_to(grill.place) < 70.0 or distance_to_line(place, grill.place, end) < 35.0
+  })
+
+  is_under_palms = bay.shoals.any(
+    shoal => shoal.ground == :island and place.distance_to(shoal.center - at(0.0, 30.0)) < 48.0
+  )
+  not (is_smoky or is_under_palms or lookout.is_near_a_boat(place))
+    and place.distance_to(bay.landing) > 70.0
+}
+
+fn color_off(lookout: Lookout, edge: Edge, units: F64) -> TestColor {
+  lookout.color_at(edge.place + edge.seaward * units)
+}
+
+// A keel draws 0.7 meters.
+fn surf_edges(lookout: Lookout) -> List<Edge> {
+  edges_at(lookout.truth.tide() - 0.7).filter(edge => is_in_the_open(lookout, edge.place))
+}
+
+// The line is paler than the water on both sides of it.
+fn shows_surf(lookout: Lookout, edge: Edge) -> Bool {
+  line = max(color_off(lookout, edge, 0.5).r, color_off(lookout, edge, 1.3).r)
+  line >= max(color_off(lookout, edge, -2.0).r, color_off(lookout, edge, 4.0).r) + 25
+}
+
+// Coral heads are scattered over a reef's waterline, so this leaves the reefs out.
+fn sand_edges(lookout: Lookout) -> List<Edge> {
+  reefs = bay.shoals.filter(shoal => shoal.ground == :coral)
+  edges_at(lookout.truth.tide()).filter(
+    edge => is_in_the_open(lookout, edge.place)
+      and reefs.all(reef => reef.center.distance_to(edge.place) > reef.radii.x)
+  )
+}
+
+fn shows_waterline(lookout: Lookout, edge: Edge) -> Bool {
+  (dry, wet) = (color_off(lookout, edge, -2.0), color_off(lookout, edge, 2.0))
+  dry.r > dry.g and wet.r < wet.g
+}
+
+test "as the tide falls, the surf is where a keel would touch, and the sand is dry above it" {
+  set_time_limit(180s)
+  var lookout = Lookout(2)
+  for minute in [1, 30, 60] {
+    lookout.pause_at(minute)
+    (surf, sand) = (surf_edges(lookout), sand_edges(lookout))
+    expect surf.size > 50 and sand.size > 20
+    expect surf.filter(edge => not shows_surf(lookout, edge)) == []
+    expect sand.filter(edge => not shows_waterline(lookout, edge)) == []
+  }
+}
