@@ -75,8 +75,19 @@ fn belly(dhow: Boat) -> F64 {
   if dhow.rig is :swinging(done) { (pi * F64(done) / F64(boat.swing_ticks)).cos() } else { 1.0 }
 }
 
-fn draw_sail(pen: Pen, light: Light, dhow: Boat, wind: Wind, sailors: Crew) {
-  (angle, slant) = sail_set(dhow, wind, light.seconds)
+// A sail's corners, the points that its edges curve toward, and how well it's filled, from 0 to 1.
+data SailShape {
+  tack: Vector,
+  peak: Vector,
+  clew: Vector,
+  yard: Vector,
+  leech: Vector,
+  foot: Vector,
+  fullness: F64,
+}
+
+fn sail_shape(dhow: Boat, wind: Wind, seconds: F64) -> SailShape {
+  (angle, slant) = sail_set(dhow, wind, seconds)
   aft = toward(dhow.heading + 180.0 - angle) * slant
   leeward = toward(dhow.heading + 180.0 - angle - 90.0 * dhow.side.sign()) * belly(dhow)
   fullness = if dhow.off_wind(wind) <= sail.no_go {
@@ -91,7 +102,12 @@ fn draw_sail(pen: Pen, light: Light, dhow: Boat, wind: Wind, sailors: Crew) {
   yard = (tack + peak) / 2.0 - aft * 5.0 - at(0.0, 4.0)
   leech = (peak + clew) / 2.0 + leeward * (13.0 + 9.0 * fullness)
   foot = (clew + tack) / 2.0 + leeward * (7.0 + 7.0 * fullness)
+  SailShape { tack, peak, clew, yard, leech, foot, fullness }
+}
 
+fn draw_sail(pen: Pen, light: Light, dhow: Boat, wind: Wind, sailors: Crew) {
+  SailShape { tack, peak, clew, yard, leech, foot, fullness } =
+    sail_shape(dhow, wind, light.seconds)
   cloth = cloth_color(light, sailors).mixed(color(0x6e5a66), 0.45 * (1.0 - fullness))
   shading = pen.create_linear_gradient(yard.x, yard.y, clew.x, clew.y)
   shading.add_color_stop(0, cloth.css())

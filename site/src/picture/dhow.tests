@@ -1,0 +1,81 @@
+import test_tabs
+import ../helpers { reading }
+import ../rules/bay
+import ../rules/boat { Helm }
+import ../rules/geometry { bearing, turn }
+import ../rules/race { Entrant }
+import ./lookout { Lookout }
+
+fn shape_of(lookout: Lookout, entrant: Entrant) -> SailShape {
+  sail_shape(entrant.boat, lookout.wind_at(entrant.boat.place), 0.0)
+}
+
+// A pennant is 9 units long, and 1.2 more for each knot. The last three tenths are thinner than a
+// pixel, and a pennant that's more than a few degrees out leaves this line sooner.
+fn expect_true_pennants(lookout: Lookout) {
+  for entrant in lookout.truth.entrants {
+    wind = lookout.wind_at(entrant.boat.place)
+    (peak, downwind) = (shape_of(lookout, entrant).peak, toward(wind.from) * -1.0)
+    var length = 3.0
+    while lookout.has_color(peak + downwind * length, entrant.crew.color) { length += 1.0 }
+    expect length.is_near(0.7 * (9.0 + 1.2 * wind.knots) + 1.0, 2.0)
+  }
+}
+
+fn has_bright_sail(lookout: Lookout, entrant: Entrant) -> Bool {
+  shape = shape_of(lookout, entrant)
+  lookout.color_at((shape.tack + shape.peak + shape.clew) / 3.0).r > 220
+}
+
+fn expect_true_instruments(lookout: Lookout) {
+  own = lookout.truth.entrant(player).boat
+  wind = lookout.wind_at(own.place)
+  expect reading(lookout.tab, "breeze") == wind.knots.round()
+  expect reading(lookout.tab, "off-wind") == turn(own.heading, wind.from).abs().round()
+  expect reading(lookout.tab, "speed") == own.knots.round_to(1)
+
+  // The wedge's red rim runs 35 degrees each way from the eye of the wind.
+  rim = [-40.0, -30.0, 0.0, 30.0, 40.0].map(off => own.place + toward(wind.from + off) * 64.0)
+  expect rim.map(place => lookout.color_at(place).r > 240) == [false, true, true, true, false]
+}
+
+test "each boat's pennant and sail, and the player's instruments, show the wind where that boat is"
+    with test_tabs {
+  set_time_limit(240s)
+  var lookout = Lookout(1)
+  lookout.pause_at(1)
+  expect_true_pennants(lookout)
+
+  // The wind has turned at the jetty, and would back every sail, but it hasn't reached the boats.
+  lookout.pause_at(40)
+  for entrant in lookout.truth.entrants {
+    expect turn(lookout.wind_at(bay.landing).from, lookout.wind_at(entrant.boat.place).from).abs()
+      > 120.0
+    expect has_bright_sail(lookout, entrant)
+  }
+
+  expect_true_pennants(lookout)
+  expect_true_instruments(lookout)
+
+  // Now it has headed the player's boat, whose sail hangs empty.
+  lookout.pause_at(65)
+  expect not has_bright_sail(lookout, lookout.truth.entrant(player))
+  expect_true_pennants(lookout)
+  expect_true_instruments(lookout)
+}
+
+// The boat points up the picture, so a wind from the left puts its sail to the right.
+test "the sail is drawn on the side where it hangs, and further out as it's eased" {
+  (from, rightward) = each((240.0, 1.0), (120.0, -1.0))
+  wind = Wind { from: bearing(from), knots: 9.0 }
+  var dhow = Boat(at(700.0, 900.0), 0.0, wind), reaches = List<F64>()
+  for share in [0.0, 0.5, 1.0] {
+    for _ in 0..120 {
+      dhow = dhow.sailed(Helm { course: 0.0, sheet: sail.sheet(share) }, wind, 50.0)
+    }
+
+    reaches.push((sail_shape(dhow, wind, 0.0).clew.x - dhow.place.x) * rightward)
+  }
+
+  expect 0.0 < reaches[0] < reaches[1] < reaches[2]
+}
