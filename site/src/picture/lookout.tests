@@ -45,7 +45,9 @@ pub fn Lookout.color_at(self, place: Vector) -> TestColor {
   @tab.color_at(the_bay(), place.x, place.y)
 }
 
-pub fn Lookout.has_color(self, place: Vector, wanted: Str) -> Bool { hex(@color_at(place)) == wanted }
+pub fn Lookout.has_color(self, place: Vector, wanted: Str) -> Bool {
+  hex(@color_at(place)) == wanted
+}
 
 pub fn hex(color: TestColor) -> Text { "#{color.r.hex(2)}{color.g.hex(2)}{color.b.hex(2)}" }
 

@@ -1,7 +1,9 @@
 // All that moves in front of the backdrop, drawn from back to front.
 import browser
 import ../rules/crew { Crew, player }
+import ../rules/geometry { Vector }
 import ../rules/race { Race }
+import ../rules/wind { Wind }
 import ./dhow
 import ./marks
 import ./light { Light }
@@ -16,6 +18,23 @@ pub fn next_frame() -> F64 {
 }
 
 pub fn draw(pen: Pen, race: Race, seconds: F64, has_marks: Bool = true) {
+  // The smoke that's painted is the smoke that the rivals steer by.
+  spec plumes = race.signs(race.entrant(player).boat).plumes
+  claim smoke.draw_plume.calls.size == plumes.size
+  claim before smoke.draw_plume(_, _, plume) {
+    smoke.draw_plume.calls.size < plumes.size
+      and identical(plume, plumes[smoke.draw_plume.calls.size])
+  }
+
+  // Each boat is painted in the wind at its own place, and so is the player's wedge.
+  claim before dhow.draw(_, _, boat, wind, sailors) {
+    identical(boat, race.entrant(sailors).boat) and is_true_wind(wind, race, boat.place)
+  }
+
+  claim before marks.draw_helm(_, entrant, wind) {
+    identical(entrant, race.entrant(player)) and is_true_wind(wind, race, entrant.boat.place)
+  }
+
   light = Light(race.minute(), seconds)
   own = race.entrant(player)
   seen = race.signs(own.boat)
@@ -34,6 +53,10 @@ pub fn draw(pen: Pen, race: Race, seconds: F64, has_marks: Bool = true) {
     for grill in race.lit_grills() { smoke.announce(pen, grill, race.tick) }
     draw_names(pen, race)
   }
+}
+
+spec fn is_true_wind(wind: Wind, race: Race, place: Vector) -> Bool {
+  identical(wind, race.evening.weather.wind_at(place, F64(race.tick) / 60.0))
 }
 
 fn draw_fleet(pen: Pen, light: Light, race: Race) {
