@@ -1,5 +1,8 @@
 import test_tabs { TestColor }
+import ../helpers { the_bay }
+import ../rules/crew { player }
 import ../rules/geometry { toward }
+import ./camera
 import ./lookout { Lookout, distance_to_line }
 
 with test_tabs
@@ -83,4 +86,31 @@ test "as the tide falls, the surf is where a keel would touch, and the sand is d
     expect surf.filter(edge => not shows_surf(lookout, edge)) == []
     expect sand.filter(edge => not shows_waterline(lookout, edge)) == []
   }
+}
+
+test "on a phone, where the picture follows the boat, the ground stays in its place" {
+  set_time_limit(120s)
+  var lookout = Lookout(1)
+  lookout.tab.resize(390, 800)
+  lookout.pause_at(15)
+  box = lookout.tab.bounding_box(the_bay())
+  lens = camera.following(at(box.width, box.height), lookout.truth.entrant(player).boat.place)
+  expect lens.corner.x > 300.0
+
+  // A pixel is nearly two units here.
+  var checked = 0
+  for edge in sand_edges(lookout) {
+    pixels = [-3.0, 3.0].map(
+      units => (edge.place + edge.seaward * units - lens.corner) * lens.pixels_per_unit
+    )
+    if not pixels.all(pixel => 0.0 < pixel.x < box.width and 0.0 < pixel.y < box.height) {
+      continue
+    }
+
+    colors = pixels.map(pixel => lookout.tab.color_at(the_bay(), pixel.x, pixel.y))
+    expect colors.map(color => color.r > color.g) == [true, false]
+    checked += 1
+  }
+
+  expect checked > 20
 }
