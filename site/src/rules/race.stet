@@ -162,7 +162,7 @@ pub fn Race.advance(edit self, players_helm: Helm) {
     }
   }
 
-  // A skipper remembers only the last helm, so no other news of the wind can reach a later tick.
+  // The helm that a skipper holds until the next look is the one that was chosen from the signs.
   claim every i, entrant in before.entrants {
     if not before.is_over() and not before.market.has_landed(entrant.crew) {
       identical(@entrants[i].helm, before.helm_for(entrant, players_helm))
@@ -214,6 +214,8 @@ fn land_arrivals(edit stalls: Market, entrants: [Entrant], tick: Int) {
     entrant => to_go(entrant) <= bay.landing_radius and not stalls.has_landed(entrant.crew)
   )
   home.sort_with((a, b) => to_go(a) < to_go(b))
+
+  // These are just the boats that are newly at the jetty, each once, and the nearest first.
   prove every entrant in home {
     identical(entrants[Int(entrant.crew)], entrant)
       and is_at_jetty(entrant)
