@@ -106,3 +106,10 @@ test "no helm gets a boat through a wear without running downwind" (from: Degree
   expect boat.sailed(helm, from_town, flood).side != side
   expect ticks_running >= 180
 }
+
+test "a boat that's pressed against the edge of the bay shows no speed, and makes no way upwind" {
+  // The wind blows straight down the left edge.
+  course = each(bearing(270.0), bearing(310.0))
+  boat = held(Boat(at(16.0, 980.0), course, from_town), trimmed(course), 900)
+  expect boat.knots == 0.0 and boat.place == at(16.0, 980.0)
+}
