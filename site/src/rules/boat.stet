@@ -54,14 +54,15 @@ pub fn Boat.sailed(self, helm: Helm, wind: Wind, tide: F64) -> Boat {
   claim if @off_wind(wind) <= sail.no_go { result.knots <= @knots }
 
   // That figure is the ground that it covers. Unless it has stopped, it goes that far along its
-  // heading, or as near there as the edge of the bay allows. Nothing else moves a boat.
+  // heading. Nothing else moves a boat, and it never leaves the bay.
   spec run = toward(@heading) * (result.knots * (units_per_mile / 60.0) * minutes_per_tick)
-  claim identical(result.place, bay.kept_inside(@place + run))
+  claim identical(result.place, @place + run)
     or (result.knots == 0.0 and identical(result.place, @place))
+  claim if bay.is_inside(@place) { bay.is_inside(result.place) }
 
   // This one goes by the distance itself, so it needs sines, which the prover can't follow.
   tested claim if bay.is_inside(@place) {
-    @place.distance_to(result.place) / units_per_mile <= result.knots / 3600.0 + 1e-9
+    (@place.distance_to(result.place) / units_per_mile * 3600.0).is_near(result.knots, 1e-6)
   }
 
   // A boat that's touching the bottom can only scrape along.
