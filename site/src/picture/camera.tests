@@ -4,7 +4,7 @@ test "a wide canvas centers the bay, and a tall one shows more sky" {
 }
 
 test "a phone always has the boat in view" (x: u8, y: u8) {
-  boat = bay.kept_inside(at(F64(x) * 6.0, F64(y) * 4.0))
+  boat = at((F64(x) * 6.0).clamp(16.0, 1484.0), (F64(y) * 4.0).clamp(16.0, 984.0))
   camera = following(each(at(390.0, 480.0), at(560.0, 330.0)), boat)
   offset = boat - camera.corner
   expect 0.0 < offset.x < camera.span.x and 0.0 < offset.y < camera.span.y

@@ -23,9 +23,7 @@ pub fn for_boat(dhow: Boat, wind: Wind, tide: F64) -> Advice {
   if dhow.rig != :set { return :swinging }
   if dhow.is_aground { return :aground }
 
-  ahead = toward(dhow.heading)
-  bow = dhow.place + ahead * 10.0
-  if bay.kept_inside(bow) != bow { return :leaving }
+  if not bay.is_inside(dhow.place + toward(dhow.heading) * 10.0) { return :leaving }
   if dhow.off_wind(wind) <= sail.no_go + 3.0 { return :in_irons }
   if is_surf_ahead(dhow, tide) { return :surf_ahead }
   if sail.side_pull(dhow.side, dhow.wind_angle(wind)) < 0.9 { return :backed }

@@ -114,14 +114,7 @@ pub fn tide(high_water: F64, minute: F64) -> F64 {
 
 const margin = 16.0
 
+// No boat may leave the picture, and one that tries is stopped.
 pub fn is_inside(place: Vector) -> Bool {
   margin <= place.x <= width - margin and margin <= place.y <= height - margin
-}
-
-// The nearest place that's in the picture, which no boat may leave.
-pub fn kept_inside(place: Vector) -> Vector {
-  claim if is_inside(place) { result == place }
-  claim if place.x.is_finite() and place.y.is_finite() { is_inside(result) }
-
-  at(place.x.clamp(margin, width - margin), place.y.clamp(margin, height - margin))
 }

@@ -144,7 +144,11 @@ fn Boat.moved(self, free_knots: Knots, tide: F64) -> (Vector, Knots, Bool) {
   is_held_back = @is_aground and free_knots > dragging_knots
   knots: Knots = if is_held_back { dragging_knots } else { free_knots }
   step = toward(@heading) * (knots * units_per_knot_minute * minutes_per_tick)
-  ahead = bay.kept_inside(@place + step)
+  ahead = @place + step
+  if not bay.is_inside(ahead) {
+    return (@place, 0.0, tide - bay.bed_height(@place) < bay.draft)
+  }
+
   bed = bay.bed_height(ahead)
   if tide - bed >= bay.draft { return (ahead, knots, false) }
 

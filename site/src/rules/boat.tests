@@ -72,7 +72,7 @@ test "a boat drags in the shallows, stops at dry ground, and can sail off again"
 }
 
 test "a boat can't sail out of the picture" {
-  expect held(at_full_speed(180.0), trimmed(180.0), 3600).place.y == 984.0
+  expect 983.99 < held(at_full_speed(180.0), trimmed(180.0), 3600).place.y <= 984.0
 }
 
 test "a boat covers the ground that its speed says, afloat or dragging" {
@@ -112,4 +112,19 @@ test "a boat that's pressed against the edge of the bay shows no speed, and make
   course = each(bearing(270.0), bearing(310.0))
   boat = held(Boat(at(16.0, 980.0), course, from_town), trimmed(course), 900)
   expect boat.knots == 0.0 and boat.place == at(16.0, 980.0)
+}
+
+test "a boat that the edge has stopped can sail off again, even from a corner in a head wind" {
+  (corner, inward) = each((at(16.0, 984.0), 45.0), (at(1484.0, 984.0), 315.0))
+  wind = Wind { from: bearing(inward), knots: 9.0 }
+  helm = Helm { course: bearing(inward + each(-43.0, 43.0)), sheet: 0.0 }
+  var boat = Boat(corner, wind.downwind(), wind)
+  for _ in 0..1200 { boat = boat.sailed(helm, wind, flood) }
+  expect boat.place.distance_to(corner) > 40.0
+}
+
+test "a boat that the edge has stopped is aground only if the water there is too shallow" {
+  (tide, is_aground) = each((3.0, false), (1.8, true))
+  boat = held(Boat(at(16.0, 727.0), 270.0, from_town), trimmed(270.0), 2, tide: tide)
+  expect boat.knots == 0.0 and boat.is_aground == is_aground
 }

@@ -91,7 +91,7 @@ fn onward(from: Waypoint, outlook: Outlook) -> List<Waypoint> {
 
   // Boats tend to run behind their plans, so this allows for a little more of the ebb.
   tide = bay.tide(outlook.high_water, geometry.blend(outlook.minute, from.minute, 1.15) + 3.0)
-  found.retain(to => bay.kept_inside(to.place) == to.place)
+  found.retain(to => bay.is_inside(to.place))
   for edit to in found { to.minute += delay_in_shallows(from.place, to.place, tide) }
   found
 }
