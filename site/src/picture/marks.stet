@@ -55,7 +55,7 @@ pub fn draw_arrow(pen: Pen, center: Vector, along: Vector, style: Str, width: F6
 
 // The loop that wearing round would take, which turns red if there isn't room for it.
 pub fn draw_rehearsal(pen: Pen, rehearsal: Rehearsal) {
-  style = if rehearsal.touches_bottom { "#ff5a4d" } else { "rgb(255 255 255 / 0.5)" }
+  style = if rehearsal.lacks_room { "#ff5a4d" } else { "rgb(255 255 255 / 0.5)" }
   paint.line(pen, rehearsal.path, style, 2.0, dashes: [3.0, 6.0])
   if rehearsal.path.last() is some(end) { paint.disc(pen, end, 3.0, style) }
 }

@@ -1,7 +1,8 @@
 // Turns what the player is holding into a Helm for each tick.
+import ./bay
 import ./boat { Boat, Helm }
 import ./clock { minutes_per_tick }
-import ./geometry { Vector, bearing, turn }
+import ./geometry { Vector, bearing, toward, turn }
 import ./sail
 import ./wind { Wind }
 
@@ -47,7 +48,8 @@ fn Tiller.push(self, control: Control) -> F64 {
   if @held.has(control) { 1.0 } else { 0.0 }
 }
 
-pub data Rehearsal { path: List<Vector>, touches_bottom: Bool = false }
+// A wear lacks room if the boat would touch the bottom, or be stopped by the edge of the bay.
+pub data Rehearsal { path: List<Vector>, lacks_room: Bool = false }
 
 // Where the boat would go if it wore round now, and the wind stayed as the pennant shows it.
 pub fn Tiller.rehearse_wear(self, dhow: Boat, wind: Wind, tide: F64) -> Rehearsal {
@@ -56,7 +58,8 @@ pub fn Tiller.rehearse_wear(self, dhow: Boat, wind: Wind, tide: F64) -> Rehearsa
   for _ in 0..20 * clock.ticks_per_minute {
     ghost = ghost.sailed(tiller.next_helm(ghost), wind, tide)
     rehearsal.path.push(ghost.place)
-    if ghost.is_aground { rehearsal.touches_bottom = true }
+    is_at_edge = not bay.is_inside(ghost.place + toward(ghost.heading))
+    if ghost.is_aground or is_at_edge { rehearsal.lacks_room = true }
     if ghost.rig == :set and turn(ghost.heading, tiller.helm.course).abs() < 1.0 { break }
   }
 

@@ -30,6 +30,12 @@ test "opposite controls cancel, and the one that's still held then takes over" {
 
 test "a rehearsed wear runs downwind, and warns of a reef that's in the way" {
   clear = steady().rehearse_wear(reaching, breeze, 1.5)
-  expect not clear.touches_bottom and clear.path.any(place => place.y > 520.0)
-  expect steady().rehearse_wear(Boat(at(765.0, 575.0), 70.0, breeze), breeze, 1.5).touches_bottom
+  expect not clear.lacks_room and clear.path.any(place => place.y > 520.0)
+  expect steady().rehearse_wear(Boat(at(765.0, 575.0), 70.0, breeze), breeze, 1.5).lacks_room
+}
+
+test "a rehearsed wear warns of the edge of the bay, if it would get that far" {
+  (y, lacks_room) = each((900.0, false), (970.0, true))
+  dhow = Boat(at(700.0, y), 70.0, breeze)
+  expect steady().rehearse_wear(dhow, breeze, 50.0).lacks_room == lacks_room
 }
