@@ -52,7 +52,14 @@ fn Tiller.push(self, control: Control) -> F64 {
 pub data Rehearsal { path: List<Vector>, lacks_room: Bool = false }
 
 // Where the boat would go if it wore round now, and the wind stayed as the pennant shows it.
-pub fn Tiller.rehearse_wear(self, dhow: Boat, wind: Wind, tide: F64) -> Rehearsal {
+pub fn Tiller.rehearse_wear(
+  self,
+  dhow: Boat,
+  wind: Wind,
+  high_water: F64,
+  minute: F64,
+) -> Rehearsal {
+  tide = bay.tide(high_water, minute)
   var tiller = Tiller(@helm), ghost = dhow, rehearsal = Rehearsal { path: [dhow.place] }
   tiller.order_wear(ghost, wind)
   for _ in 0..20 * clock.ticks_per_minute {

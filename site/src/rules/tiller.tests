@@ -29,13 +29,41 @@ test "opposite controls cancel, and the one that's still held then takes over" {
 }
 
 test "a rehearsed wear runs downwind, and warns of a reef that's in the way" {
-  clear = steady().rehearse_wear(reaching, breeze, 1.5)
+  clear = steady().rehearse_wear(reaching, breeze, 1.5, 0.0)
   expect not clear.lacks_room and clear.path.any(place => place.y > 520.0)
-  expect steady().rehearse_wear(Boat(at(765.0, 575.0), 70.0, breeze), breeze, 1.5).lacks_room
+  expect steady().rehearse_wear(Boat(at(765.0, 575.0), 70.0, breeze), breeze, 1.5, 0.0).lacks_room
 }
 
 test "a rehearsed wear warns of the edge of the bay, if it would get that far" {
   (y, lacks_room) = each((900.0, false), (970.0, true))
   dhow = Boat(at(700.0, y), 70.0, breeze)
-  expect steady().rehearse_wear(dhow, breeze, 50.0).lacks_room == lacks_room
+  expect steady().rehearse_wear(dhow, breeze, 50.0, 0.0).lacks_room == lacks_room
+}
+
+type Degrees = Int where 0 <= it < 360
+
+// The reefs after these are near the edge of the bay.
+type InnerShoal = Int where 0 <= it <= 10
+
+test "if the wind holds, a rehearsal warns of just the wears that touch, at any state of the ebb" (
+  shoal: InnerShoal,
+  side: Degrees,
+  heading: Degrees,
+  from: Degrees,
+) {
+  (bank, minute) = (bay.shoals[shoal], each(0.0, 25.0, 50.0, 75.0, 120.0))
+  place = bank.center + bank.foot(F64(side).to_radians()) * each(0.5, 0.7, 0.9)
+  wind = Wind { from: bearing(F64(from)), knots: 9.0 }
+  var dhow = Boat(place, bearing(F64(heading)), wind)
+  var tiller = Tiller(Helm { course: dhow.heading, sheet: 0.5 }), has_touched = false
+  rehearsal = tiller.rehearse_wear(dhow, wind, 3.5, minute)
+
+  tiller.order_wear(dhow, wind)
+  for tick in 0..rehearsal.path.size - 1 {
+    dhow = dhow.sailed(tiller.next_helm(dhow), wind, bay.tide(3.5, minute + F64(tick) / 60.0))
+    if dhow.is_aground { has_touched = true }
+  }
+
+  expect dhow.rig == :set and rehearsal.lacks_room == has_touched
+  expect dhow.place.distance_to(rehearsal.path[rehearsal.path.size - 1]) < 1e-6
 }
