@@ -51,7 +51,8 @@ fn Tiller.push(self, control: Control) -> F64 {
 // A wear lacks room if the boat would touch the bottom, or be stopped by the edge of the bay.
 pub data Rehearsal { path: List<Vector>, lacks_room: Bool = false }
 
-// Where the boat would go if it wore round now, and the wind stayed as the pennant shows it.
+// Where the boat would go if it wore round now, and the wind stayed as the pennant shows it. The
+// tide goes on falling meanwhile, but the wind to come is for the player to guess.
 pub fn Tiller.rehearse_wear(
   self,
   dhow: Boat,
@@ -59,10 +60,10 @@ pub fn Tiller.rehearse_wear(
   high_water: F64,
   minute: F64,
 ) -> Rehearsal {
-  tide = bay.tide(high_water, minute)
   var tiller = Tiller(@helm), ghost = dhow, rehearsal = Rehearsal { path: [dhow.place] }
   tiller.order_wear(ghost, wind)
-  for _ in 0..20 * clock.ticks_per_minute {
+  for tick in 0..20 * clock.ticks_per_minute {
+    tide = bay.tide(high_water, minute + clock.minutes(tick))
     ghost = ghost.sailed(tiller.next_helm(ghost), wind, tide)
     rehearsal.path.push(ghost.place)
     is_at_edge = not bay.is_inside(ghost.place + toward(ghost.heading))
