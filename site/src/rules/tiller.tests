@@ -67,3 +67,15 @@ test "if the wind holds, a rehearsal warns of just the wears that touch, at any 
   expect dhow.rig == :set and rehearsal.lacks_room == has_touched
   expect dhow.place.distance_to(rehearsal.path[rehearsal.path.size - 1]) < 1e-6
 }
+
+test "a steering key that's still down when a wear is ordered doesn't leave the sail backed" {
+  var tiller = steady(), dhow = reaching
+  tiller.hold(:to_starboard)
+  tiller.order_wear(dhow, breeze)
+  for tick in 0..600 {
+    if tick == 1 { tiller.release(:to_starboard) }
+    dhow = dhow.sailed(tiller.next_helm(dhow), breeze, 50.0)
+  }
+
+  expect dhow.side == :port and sail.side_pull(dhow.side, dhow.wind_angle(breeze)) == 1.0
+}
