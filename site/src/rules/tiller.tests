@@ -79,3 +79,27 @@ test "a steering key that's still down when a wear is ordered doesn't leave the 
 
   expect dhow.side == :port and sail.side_pull(dhow.side, dhow.wind_angle(breeze)) == 1.0
 }
+
+// Even a wear from a dead run lasts longer than this.
+type TickOfWear = Int where 0 <= it < 180
+
+test "at any moment of a wear, a touch on a key only nudges the course that follows it" (
+  heading: Degrees,
+  control: Control,
+  touched_at: TickOfWear,
+) {
+  var dhow = Boat(at(700.0, 500.0), bearing(F64(heading)), breeze)
+  var tiller = Tiller(Helm { course: dhow.heading, sheet: 0.5 })
+  tiller.order_wear(dhow, breeze)
+  promised = tiller.helm.course
+  for _ in 0..touched_at { dhow = dhow.sailed(tiller.next_helm(dhow), breeze, 50.0) }
+
+  tiller.hold(control)
+  nudge = match control {
+    :to_port => -1.5
+    :to_starboard => 1.5
+    else => 0.0
+  }
+
+  expect turn(promised, tiller.next_helm(dhow).course).is_near(nudge, 1e-9)
+}
