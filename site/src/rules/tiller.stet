@@ -21,10 +21,13 @@ pub fn Tiller.steer_for(edit self, dhow: Boat, place: Vector) {
   @helm.course = dhow.place.bearing_to(place)
 }
 
+// A wear begins with the order, a tick before the boat's rig shows it.
+fn Tiller.is_wearing(self, dhow: Boat) -> Bool { @helm.wears or dhow.rig != :set }
+
 // The boat should come out of a wear with its sail drawing. So a course that suits the sail's
 // present side is swapped for its mirror image across the wind.
 pub fn Tiller.order_wear(edit self, dhow: Boat, wind: Wind) {
-  if @helm.wears or dhow.rig != :set { return }
+  if @is_wearing(dhow) { return }
 
   @helm.wears = true
   angle = turn(@helm.course, wind.from)
@@ -37,7 +40,7 @@ pub fn Tiller.next_helm(edit self, dhow: Boat) -> Helm {
   // The crew has the boat during a wear, and the keys then choose the course that follows it.
   if steering != 0.0 {
     @helm.course =
-      bearing((if dhow.rig == :set { dhow.heading } else { @helm.course }) + 1.5 * steering)
+      bearing((if @is_wearing(dhow) { @helm.course } else { dhow.heading }) + 1.5 * steering)
   }
 
   @set_sheet(@helm.sheet + (@push(:ease) - @push(:haul)) * boat.sheet_rate * minutes_per_tick)
