@@ -13,6 +13,16 @@ test "the clock waits for the player to cast off, and then runs at a minute a se
   expect tab.is_visible("She's drawing well. Watch the smoke.")
 }
 
+test "a press on the water before the start doesn't send the boat off the course that's shown" {
+  tab = at_the_start()
+  tab.point_at(the_bay(), 1450.0, 700.0)
+  tab.pointer_down()
+  tab.pointer_up()
+  tab.click("Cast off")
+  wait(3s)
+  expect reading(tab, "off-wind").is_near(101.0, 5.0)
+}
+
 test "the boat turns while a key is held, and then keeps her heading" {
   tab = under_way()
   wait(1s)
