@@ -23,6 +23,25 @@ test "a press on the water before the start doesn't send the boat off the course
   expect reading(tab, "off-wind").is_near(101.0, 5.0)
 }
 
+type Gesture = click | drag | tap | key(Text)
+
+test "whatever is pressed before the start, the boat sets off as the picture and the slider show" {
+  set_time_limit(120s)
+  tab = at_the_start()
+  gesture: Gesture = each(:click, :drag, :tap, :key("left"), :key("up"))
+  match gesture {
+    :click => tab.click(the_bay())
+    :drag => tab.drag(the_bay(), css(".board"))
+    :tap => tab.tap(the_bay())
+    :key(name) => tab.key_down(name)
+  }
+
+  (off_wind, sheet) = (reading(tab, "off-wind"), tab.value("Sheet"))
+  tab.click("Cast off")
+  wait(2s)
+  expect reading(tab, "off-wind").is_near(off_wind, 2.0) and tab.value("Sheet") == sheet
+}
+
 test "the boat turns while a key is held, and then keeps her heading" {
   tab = under_way()
   wait(1s)
