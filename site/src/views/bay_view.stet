@@ -22,7 +22,7 @@ fn lens(size: Vector) -> Camera {
 }
 
 fn point(event: PointerEvent) {
-  if game.phase is not (:ready | :sailing) { return }
+  if not game.is_sailing { return }
 
   @pointer = at(event.x, event.y)
   follow_pointer(at(event.width, event.height))
