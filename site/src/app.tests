@@ -107,6 +107,15 @@ test "a pause stops the clock, and lets go of the keys" {
   expect reading(tab, "off-wind").is_near(before, 2.0)
 }
 
+test "P ends a pause, but the browser's own shortcuts with P don't" {
+  tab = under_way()
+  tab.press("p")
+  tab.press(each("ctrl+p", "meta+p", "alt+p"))
+  expect tab.is_visible("Sail on")
+  tab.press("p")
+  expect not tab.is_visible("Sail on")
+}
+
 test "leaving the tab pauses the race, which can then be started over" {
   tab = under_way()
   wait(2s)
