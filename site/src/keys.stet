@@ -5,9 +5,11 @@ import ./rules/tiller { Control }
 
 pub type Action = wear | pause
 
+const pause_key = "p"
+
 pub const commands: List<Command<Action>> = [
   Command { id: Action.wear, label: "Wear round", keys: "space" },
-  Command { id: Action.pause, label: "Pause", keys: "p" },
+  Command { id: Action.pause, label: "Pause", keys: pause_key },
 ]
 
 var listener = shortcuts.Listener()
@@ -37,4 +39,14 @@ pub fn press(event: KeyEvent) {
 
 pub fn release(event: KeyEvent) {
   if control_for(event.code) is some(control) { game.release(control) }
+}
+
+// A key press never leaves a dialog, so the one that's shown during a pause asks this for itself.
+pub fn ends_pause(event: KeyEvent) -> Bool {
+  shortcuts.keys_of(event) == pause_key and not event.repeat
+}
+
+test "P ends a pause with Caps Lock on, but not by being held down" {
+  expect ends_pause(KeyEvent { key: "P", code: "KeyP" })
+  expect not ends_pause(KeyEvent { key: "p", code: "KeyP", repeat: true })
 }

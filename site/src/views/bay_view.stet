@@ -52,7 +52,12 @@ fn animate(canvas: HTMLCanvasElement) {
     if game.is_sailing {
       marks.draw_rehearsal(
         pen,
-        game.hands.rehearse_wear(game.dhow, game.breeze, game.tonight.evening.high_water, game.tonight.minute()),
+        game.hands.rehearse_wear(
+          game.dhow,
+          game.breeze,
+          game.tonight.evening.high_water,
+          game.tonight.minute(),
+        ),
       )
     }
   }

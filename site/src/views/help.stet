@@ -2,6 +2,7 @@
 import icons { Icon }
 import widgets/dialog
 import ../game
+import ../keys
 
 pub view Lessons() {
   <ul class="lessons">
@@ -39,7 +40,7 @@ pub view Paused() {
   <dialog.Dialog
     aria-label="Paused"
     on.close={game.sail_on()}
-    on.keydown={if event.key == "p" and not event.repeat { game.sail_on() }}
+    on.keydown={if keys.ends_pause(event) { game.sail_on() }}
   >
     <h2>"Paused"</h2>
     <Lessons/>
