@@ -186,6 +186,13 @@ test "on a phone, the helm is in reach, and a finger steers until its touch is c
   expect reading(tab, "off-wind").is_near(58.0, 6.0) and reading(tab, "speed") > 3.0
 }
 
+test "on a phone that's held sideways, the mate's words don't hide the button for the whole bay" {
+  tab = under_way()
+  tab.resize(667, 375)
+  wait(500ms)
+  expect not tab.bounding_box("Show the whole bay").overlaps(tab.bounding_box(css(".callout")))
+}
+
 test "nothing that's clicked or typed at random breaks the page" {
   set_time_limit(180s)
   under_way().run_random_steps(40)
