@@ -193,6 +193,22 @@ test "on a phone that's held sideways, the mate's words don't hide the button fo
   expect not tab.bounding_box("Show the whole bay").overlaps(tab.bounding_box(css(".callout")))
 }
 
+test "on a small screen of any shape, every control is in view and clear of the mate's words" {
+  set_time_limit(120s)
+  tab = under_way()
+  tab.press("space")
+  for (width, height) in [(320, 568), (390, 800), (600, 600), (568, 320), (740, 360), (844, 390)] {
+    tab.resize(width, height)
+    wait(250ms)
+    callout = tab.bounding_box(css(".callout"))
+    for control in ["Show the whole bay", "Sound", "Pause", "Sheet", "Wear round"] {
+      box = tab.bounding_box(control)
+      expect box.x + box.width <= F64(width) and box.y + box.height <= F64(height)
+      expect not box.overlaps(callout)
+    }
+  }
+}
+
 test "nothing that's clicked or typed at random breaks the page" {
   set_time_limit(180s)
   under_way().run_random_steps(40)
