@@ -52,6 +52,7 @@ h1, h2, h3, p, dl, dd { margin: 0 }
   pointer-events: none;
   transition: background 0.2s;
 }
+.zoom + .callout { right: 3.4rem; font-size: 0.9rem }
 .callout.urgent { background: #a92f26 }
 .callout button { flex: none; pointer-events: auto }
 
@@ -151,6 +152,5 @@ aside h2 { font-size: 1.15rem }
   .voyage { grid-template: minmax(16rem, calc(100dvh - 16rem)) auto / minmax(0, 1fr); height: auto }
   .toasts { --toasts-inset: 4rem 1rem auto auto }
   .callout { font-size: 0.9rem }
-  .zoom + .callout { right: 3.4rem }
   aside { gap: 0.6rem; padding: 0.6rem 0.8rem }
 }
