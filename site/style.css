@@ -19,7 +19,9 @@ main.dark {
 
 body { margin: 0; background: #12152e }
 main { color: var(--foreground); background: var(--background) }
-button:not(.primary, .ghost, .plain, th *) { background: var(--muted) }
+
+/* This leaves out the notice that a save failed, which has its own colors. */
+:where(aside, .stage, .row, .closing, .toasts) button:not(.primary, .ghost, .plain, th *) { background: var(--muted) }
 h1, h2, h3, p, dl, dd { margin: 0 }
 
 /* The first screen. */
