@@ -27,6 +27,7 @@ pub fn draw(pen: Pen, race: Race, seconds: F64, has_marks: Bool = true) {
   }
 
   // Each boat is painted in the wind at its own place, and so is the player's wedge.
+  claim dhow.draw.calls.size == Crew.all.size
   claim before dhow.draw(_, _, boat, wind, sailors) {
     identical(boat, race.entrant(sailors).boat) and is_true_wind(wind, race, boat.place)
   }

@@ -66,11 +66,11 @@ pub fn Boat.sailed(self, helm: Helm, wind: Wind, tide: F64) -> Boat {
   }
 
   // A boat that's touching the bottom can only scrape along.
-  claim if @is_aground { result.knots <= dragging_knots }
+  claim if @is_aground { result.knots <= 1.2 }
 
-  // The sail only changes side at the end of a swing, which counts up a tick at a time from 0, and
-  // during which the boat gains no speed.
-  claim if result.side != @side { @rig is :swinging(done) and done + 1 >= swing_ticks }
+  // The sail only changes side after a swing of three seconds, which counts up a tick at a time
+  // from 0, and during which the boat gains no speed.
+  claim if result.side != @side { @rig is :swinging(done) and done + 1 >= 3 * 60 }
   claim if result.rig is :swinging(done) {
     done == 0 or (@rig is :swinging(before) and done == before + 1)
   }

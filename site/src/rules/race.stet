@@ -132,13 +132,21 @@ fn Race.helm_for(self, entrant: Entrant, players_helm: Helm) -> Helm {
 }
 
 // However two evenings' winds differ elsewhere or later, a rival who sees the same signs on both
-// steers the same way.
-pub proof fn rivals_go_by_the_signs(one: Race, other: Race, entrant: Entrant, players_helm: Helm) {
-  require identical(one.signs(entrant.boat), other.signs(entrant.boat))
+// steers the same way. Its logbook and the player's helm make no difference either.
+pub proof fn rivals_go_by_the_signs(
+  one: Race,
+  other: Race,
+  rival: Entrant,
+  twin: Entrant,
+  players_helms: (Helm, Helm),
+) {
+  require rival.crew != player and twin.crew == rival.crew
+  require identical(twin.boat, rival.boat) and identical(twin.helm, rival.helm)
+  require identical(one.signs(rival.boat), other.signs(twin.boat))
   require one.tick == other.tick and identical(one.evening.high_water, other.evening.high_water)
 
-  claim if one.helm_for(entrant, players_helm) returns first {
-    if other.helm_for(entrant, players_helm) returns second { identical(first, second) }
+  claim if one.helm_for(rival, players_helms.0) returns first {
+    if other.helm_for(twin, players_helms.1) returns second { identical(first, second) }
   }
 }
 
