@@ -41,10 +41,16 @@ pub fn sail_for(tab: BrowserTab, x: F64, y: F64, seconds: Int) {
   }
 }
 
-// On the first evening, this goes through the gap by Murogo Reef and then right of Nyange Bank.
-pub fn sail_home(tab: BrowserTab) {
+// On the first evening, this goes through the gap by Murogo Reef and then right of Nyange Bank. It
+// stops at 18:44, just short of the ring.
+pub fn sail_nearly_home(tab: BrowserTab) {
   sail_for(tab, 1000.0, 705.0, 23)
   sail_for(tab, 1030.0, 400.0, 24)
-  sail_for(tab, 750.0, 340.0, 70)
+  sail_for(tab, 750.0, 340.0, 27)
+}
+
+pub fn sail_home(tab: BrowserTab) {
+  sail_nearly_home(tab)
+  sail_for(tab, 750.0, 340.0, 43)
   wait(4s)
 }

@@ -1,5 +1,5 @@
-import test_tabs { BrowserTab, becomes_true, css, wait }
-import ../helpers { sail_home, text_of, under_way }
+import test_tabs { BrowserTab, becomes_true, css, open_tab, wait }
+import ../helpers { sail_home, sail_nearly_home, text_of, under_way }
 
 with test_tabs
 
@@ -73,4 +73,49 @@ test "a player who runs aground and gives up sells nothing, and can try the same
   expect tab.count(css(".receipt")) == 0
   tab.click("Sail it again")
   expect text_of(tab, "h1") == "Evening 1" and text_of(tab, "[role=timer]") == "17:30"
+}
+
+// From here the boat has enough way on to coast into the ring.
+fn give_up_at_the_ring(tab: BrowserTab) {
+  sail_nearly_home(tab)
+  wait(750ms)
+  expect text_of(tab, "[role=timer]") == "18:44"
+  tab.click("Pause")
+  tab.click("Give up")
+  expect becomes_true(20s, () => tab.is_visible("Sail it again"))
+  expect text_of(tab, "h1") == "Still at sea" and tab.count(css(".receipt")) == 0
+  expect text_of(tab, "#margin") == "Your catch never reached the market."
+  expect column_of(tab, 1) == "Bahati|Nyota|Subira|Upepo (you)"
+  expect column_of(tab, 2) == "18:52|18:54|18:57|At sea"
+  expect column_of(tab, 6) == "106,000|74,000|43,000|0"
+}
+
+// A second tab loads what's saved, as a reload does, and leaves the closing screen up.
+fn saved_best() -> Text {
+  tab = open_tab("/")
+  tab.type("Evening", "1")
+  best = text_of(tab, "#best")
+  tab.close()
+  best
+}
+
+test "giving up just short of the ring sells nothing and saves no best, but the next try can win" {
+  set_time_limit(600s)
+  tab = under_way()
+  give_up_at_the_ring(tab)
+  expect saved_best() == "Each evening has its own wind and tide, the same for everyone."
+
+  tab.click("Sail it again")
+  tab.click("Cast off")
+  sail_home(tab)
+  expect text_of(tab, "h1") == "First to the grills!"
+  expect saved_best() == "Your best on this evening: home at 18:45, for 96,000 shillings."
+}
+
+test "giving up keeps an earlier best, even a slower one" {
+  set_time_limit(300s)
+  tab = under_way()
+  tab.store(:local, "records", `{"landings":[{"evening":1,"tick":6000,"takings":12000}]}`)
+  give_up_at_the_ring(tab)
+  expect saved_best() == "Your best on this evening: home at 19:10, for 12,000 shillings."
 }
