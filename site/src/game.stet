@@ -38,7 +38,10 @@ pub fn pause() {
   if @is_sailing { @phase = :paused }
 }
 
-pub fn give_up() { @phase = :hurrying }
+pub fn give_up() {
+  @tonight.give_up()
+  @phase = :hurrying
+}
 
 pub fn hold(control: Control) { @hands.hold(control) }
 pub fn release(control: Control) { @hands.release(control) }

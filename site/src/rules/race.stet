@@ -13,7 +13,14 @@ import ./signs { Sign, Signs }
 import ./skipper
 import ./wind { Wind }
 
-pub data Entrant { key crew: Crew, hold: List<Fish>, boat: Boat, helm: Helm, log: Logbook }
+pub data Entrant {
+  key crew: Crew,
+  hold: List<Fish>,
+  boat: Boat,
+  helm: Helm,
+  log: Logbook,
+  has_given_up: Bool = false,
+}
 
 pub type Race {
   pub readonly evening: Evening,
@@ -26,8 +33,14 @@ pub type Race {
   claim every i, entrant in @entrants {
     Int(entrant.crew) == i and entrant.hold == @evening.entries[i].hold
   }
-  // A boat has sold if it has reached the jetty, and only then.
-  claim every entrant in @entrants { @market.has_landed(entrant.crew) == is_at_jetty(entrant) }
+  // A boat has sold if it has reached the jetty without giving up, and only then.
+  claim every entrant in @entrants { @market.has_landed(entrant.crew) == has_delivered(entrant) }
+  // Only the player gives up, and then fills no order.
+  claim every entrant in @entrants {
+    if entrant.has_given_up {
+      entrant.crew == player and every order in @market.orders { order.filled_by != player }
+    }
+  }
   // What it sold is that same catch.
   claim every arrival in @market.arrivals {
     arrival.hold == @evening.entries[Int(arrival.crew)].hold
@@ -36,6 +49,14 @@ pub type Race {
   claim every method {
     identical(@evening, old @evening) and @market.follows_from(old @market)
   }
+  // Giving up is final.
+  claim every method {
+    if old @entrant(player).has_given_up { @entrant(player).has_given_up }
+  }
+
+spec fn has_delivered(entrant: Entrant) -> Bool {
+  is_at_jetty(entrant) and not entrant.has_given_up
+}
 
 spec fn is_at_jetty(entrant: Entrant) -> Bool { distance_out(entrant) <= bay.landing_radius }
 spec fn distance_out(entrant: Entrant) -> F64 { entrant.boat.place.distance_to(bay.landing) }
@@ -46,6 +67,7 @@ pub fn Race.new(evening: Evening) -> Race {
 
   claim identical(result.evening, evening) and result.tick == 0
   claim is_permutation(result.market.orders, evening.orders) and result.market.arrivals.is_empty()
+  claim every entrant in result.entrants { not entrant.has_given_up }
 
   // Every boat sets off alike, pointing at the jetty and trimmed to its own pennant.
   claim every i, entry in evening.entries {
@@ -150,6 +172,20 @@ pub proof fn rivals_go_by_the_signs(
   }
 }
 
+// Forfeits the player's catch, unless it's sold already. The boat stays on the water.
+pub fn Race.give_up(edit self) {
+  claim identical(self, Race { ..old self, entrants: @entrants })
+  claim every i, entrant in old @entrants {
+    spec forfeits = entrant.crew == player and not @market.has_landed(player)
+    identical(
+      @entrants[i],
+      if forfeits { Entrant { ..entrant, has_given_up: true } } else { entrant },
+    )
+  }
+
+  if not @market.has_landed(player) { @entrants[Int(player)].has_given_up = true }
+}
+
 pub fn Race.advance(edit self, players_helm: Helm) {
   spec before = old self
 
@@ -176,6 +212,9 @@ pub fn Race.advance(edit self, players_helm: Helm) {
       identical(@entrants[i].helm, before.helm_for(entrant, players_helm))
     }
   }
+
+  // No boat gives up by itself.
+  claim every i, entrant in before.entrants { @entrants[i].has_given_up == entrant.has_given_up }
 
   // The clock moves on by a tick, and the boats that land are entered at that time. If several
   // land together, the one that's further in sells first.
@@ -213,7 +252,7 @@ fn land_arrivals(edit stalls: Market, entrants: [Entrant], tick: Int) {
   claim stalls.follows_from(before)
   claim if stalls.arrivals.size == before.arrivals.size { identical(stalls, before) }
   claim every entrant in entrants {
-    stalls.has_landed(entrant.crew) == (before.has_landed(entrant.crew) or is_at_jetty(entrant))
+    stalls.has_landed(entrant.crew) == (before.has_landed(entrant.crew) or has_delivered(entrant))
   }
 
   claim are_landings(stalls.arrivals[before.arrivals.size..], entrants, tick)

@@ -37,6 +37,26 @@ test "of two boats that arrive together, the one that's further in sells first" 
   expect race.market.arrivals.map(arrival => arrival.crew) == [:bahati, :upepo]
 }
 
+type UnitsOut = Int where 1 <= it <= 60
+type Ticks = Int where 0 <= it <= 300
+
+test "however near the ring it gives up, a boat sells nothing, unless it had landed by then" (
+  out: UnitsOut,
+  gives_up_at: Ticks,
+) {
+  var race = Race(Evening(1))
+  start = bay.landing + at(0.0, 52.0 + F64(out) / 4.0)
+  race.entrants[0].boat = Boat(start, 0.0, race.wind_at(start))
+  helm = Helm { course: 0.0, sheet: 0.7 }
+  for _ in 0..gives_up_at { race.advance(helm) }
+
+  before = copy race.market
+  race.give_up()
+  for _ in 0..300 { race.advance(helm) }
+  expect to_go(race.entrant(player)) <= 52.0
+  expect race.market == before
+}
+
 test "the race ends when the market closes, even with a boat still at sea" {
   var race = left_to_rivals(1)
   expect not race.is_over()
