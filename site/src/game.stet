@@ -4,7 +4,7 @@ import ./records { Landing }
 import ./rules/advice
 import ./rules/boat { Helm }
 import ./rules/clock
-import ./rules/crew { Crew, player }
+import ./rules/crew { player }
 import ./rules/evening { Evening }
 import ./rules/geometry { Vector }
 import ./rules/market { Arrival }
@@ -65,8 +65,7 @@ fn advance() {
     sound.grill_lit(@tonight.lit_grills().size)
   }
 
-  are_rivals_in = Crew.all.all(other => other == player or @tonight.market.has_landed(other))
-  if @tonight.is_over() or (@phase == :hurrying and are_rivals_in) { @phase = :over }
+  if @tonight.is_over() { @phase = :over }
 }
 
 fn welcome(arrival: Arrival) {

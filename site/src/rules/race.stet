@@ -110,10 +110,14 @@ pub fn Race.lit_grills(self) -> List<Grill> {
 }
 
 pub fn Race.is_over(self) -> Bool {
-  claim result
-    == (@tick >= clock.closing_tick or every entrant in @entrants { is_at_jetty(entrant) })
+  spec are_all_done = every entrant in @entrants { is_at_jetty(entrant) or entrant.has_given_up }
+  claim result == (@tick >= clock.closing_tick or are_all_done)
 
-  @tick >= clock.closing_tick or @entrants.all(entrant => @market.has_landed(entrant.crew))
+  @tick >= clock.closing_tick or not @entrants.any(entrant => is_racing(entrant, @market))
+}
+
+fn is_racing(entrant: Entrant, stalls: Market) -> Bool {
+  not entrant.has_given_up and not stalls.has_landed(entrant.crew)
 }
 
 fn Race.wind_at(self, place: Vector) -> Wind {
@@ -257,20 +261,19 @@ fn land_arrivals(edit stalls: Market, entrants: [Entrant], tick: Int) {
 
   claim are_landings(stalls.arrivals[before.arrivals.size..], entrants, tick)
 
-  var home = entrants.filter(
-    entrant => to_go(entrant) <= bay.landing_radius and not stalls.has_landed(entrant.crew)
-  )
+  var home =
+    entrants.filter(entrant => to_go(entrant) <= bay.landing_radius and is_racing(entrant, stalls))
   home.sort_with((a, b) => to_go(a) < to_go(b))
 
   // These are just the boats that are newly at the jetty, each once, and the nearest first.
   prove every entrant in home {
     identical(entrants[Int(entrant.crew)], entrant)
-      and is_at_jetty(entrant)
+      and has_delivered(entrant)
       and not before.has_landed(entrant.crew)
   }
 
   prove every entrant in entrants {
-    if is_at_jetty(entrant) and not before.has_landed(entrant.crew) {
+    if has_delivered(entrant) and not before.has_landed(entrant.crew) {
       any other in home { other.crew == entrant.crew }
     }
   }

@@ -65,6 +65,12 @@ test "the race ends when the market closes, even with a boat still at sea" {
   expect race.market.takings(player) == 0
 }
 
+test "once the rivals are in, giving up ends the race" {
+  var race = left_to_rivals(1)
+  race.give_up()
+  expect race.is_over()
+}
+
 test "each grill adds its plume at the tick when it's lit" {
   var race = Race(Evening(2))
   n = each(1..10)
