@@ -55,6 +55,41 @@ test "the boat turns while a key is held, and then keeps her heading" {
   expect 26.0 <= reading(tab, "off-wind") - before <= 34.0
 }
 
+test "with both keys for a turn down, the boat turns no faster, and until the second is let go" {
+  set_time_limit(120s)
+  (first, second, degrees) =
+    each(("d", "right", 30.0), ("right", "d", 30.0), ("a", "left", -30.0), ("left", "a", -30.0))
+  tab = under_way()
+  wait(1s)
+  before = reading(tab, "off-wind")
+  for name in [first, second] { tab.key_down(name) }
+  for name in [first, second] {
+    wait(250ms)
+    tab.key_up(name)
+  }
+
+  wait(2s)
+  expect (reading(tab, "off-wind") - before).is_near(degrees, 4.0)
+}
+
+test "with both keys for the sheet down, it moves no faster, and until the second is let go" {
+  set_time_limit(120s)
+  (first, second, sheet) =
+    each(("up", "w", "13"), ("w", "up", "13"), ("down", "s", "73"), ("s", "down", "73"))
+  tab = under_way()
+  wait(1s)
+  expect tab.value("Sheet") == "43"
+  for name in [first, second] { tab.key_down(name) }
+  for name in [first, second] {
+    wait(250ms)
+    tab.key_up(name)
+  }
+
+  // The sheet runs 60 in a second.
+  wait(1s)
+  expect tab.value("Sheet") == sheet
+}
+
 test "steered at the wind by the pointer, the boat stops and the mate says why" {
   tab = under_way()
   tab.point_at(the_bay(), 1305.0, 985.0)
@@ -99,6 +134,7 @@ test "a pause stops the clock, and lets go of the keys" {
   wait(1500ms)
   before = reading(tab, "off-wind")
   tab.key_down("right")
+  tab.key_down("d")
   tab.press("p")
   wait(5s)
   tab.click("Sail on")
