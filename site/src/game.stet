@@ -9,7 +9,7 @@ import ./rules/evening { Evening }
 import ./rules/geometry { Vector }
 import ./rules/market { Arrival }
 import ./rules/race { Race }
-import ./rules/tiller { Control, Tiller }
+import ./rules/tiller { Key, Tiller }
 import ./sound
 
 // Once the player has landed or given up, the rest of the race is hurried along.
@@ -43,8 +43,8 @@ pub fn give_up() {
   @phase = :hurrying
 }
 
-pub fn hold(control: Control) { @hands.hold(control) }
-pub fn release(control: Control) { @hands.release(control) }
+pub fn hold(key: Key) { @hands.hold(key) }
+pub fn release(key: Key) { @hands.release(key) }
 pub fn set_sheet(share: F64) { @hands.set_sheet(share) }
 pub fn steer_for(place: Vector) { @hands.steer_for(@dhow, place) }
 pub fn wear_round() { @hands.order_wear(@dhow, @breeze) }

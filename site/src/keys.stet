@@ -1,7 +1,7 @@
 // The keyboard.
 import widgets/shortcuts { Command }
 import ./game
-import ./rules/tiller { Control }
+import ./rules/tiller { Key }
 
 pub type Action = wear | pause
 
@@ -15,20 +15,24 @@ pub const commands: List<Command<Action>> = [
 var listener = shortcuts.Listener()
 
 // These go by the key's position, so that Shift and other layouts make no difference.
-table control_for(code: Str) -> Control? {
-  "ArrowLeft" or "KeyA"  => :to_port
-  "ArrowRight" or "KeyD" => :to_starboard
-  "ArrowUp" or "KeyW"    => :haul
-  "ArrowDown" or "KeyS"  => :ease
-  else                   => none
+table key_at(code: Str) -> Key? {
+  "ArrowLeft"  => :left
+  "ArrowRight" => :right
+  "ArrowUp"    => :up
+  "ArrowDown"  => :down
+  "KeyA"       => :a
+  "KeyD"       => :d
+  "KeyW"       => :w
+  "KeyS"       => :s
+  else         => none
 }
 
 pub fn press(event: KeyEvent) {
   if not game.is_sailing or event.ctrl or event.meta or event.alt { return }
 
-  if control_for(event.code) is some(control) {
+  if key_at(event.code) is some(key) {
     event.prevent_default()
-    game.hold(control)
+    game.hold(key)
   } else if @listener.press(event, commands) is some(chosen) and not event.repeat {
     match chosen {
       :wear => game.wear_round()
@@ -38,7 +42,7 @@ pub fn press(event: KeyEvent) {
 }
 
 pub fn release(event: KeyEvent) {
-  if control_for(event.code) is some(control) { game.release(control) }
+  if key_at(event.code) is some(key) { game.release(key) }
 }
 
 // A key press never leaves a dialog, so the one that's shown during a pause asks this for itself.

@@ -8,12 +8,24 @@ import ./wind { Wind }
 
 pub type Control = to_port | to_starboard | haul | ease
 
+// Each control has two keys.
+pub table Key | control: Control {
+  left        | :to_port
+  a           | :to_port
+  right       | :to_starboard
+  d           | :to_starboard
+  up          | :haul
+  w           | :haul
+  down        | :ease
+  s           | :ease
+}
+
 pub type Tiller { pub readonly helm: Helm, held: Set<Control> = Set() }
 
 pub fn Tiller.new(helm: Helm) -> Tiller { Tiller { helm } }
 
-pub fn Tiller.hold(edit self, control: Control) { @held.add(control) }
-pub fn Tiller.release(edit self, control: Control) { @held.swap_remove(control) }
+pub fn Tiller.hold(edit self, key: Key) { @held.add(key.control) }
+pub fn Tiller.release(edit self, key: Key) { @held.swap_remove(key.control) }
 pub fn Tiller.release_all(edit self) { @held = Set() }
 pub fn Tiller.set_sheet(edit self, share: F64) { @helm.sheet = sail.sheet(share) }
 

@@ -21,11 +21,44 @@ test "a wear keeps a course that needs the sail on its other side" {
 
 test "opposite controls cancel, and the one that's still held then takes over" {
   var tiller = steady()
-  for control in Control.all { tiller.hold(control) }
+  for key in [Key.left, :right, :up, :down] { tiller.hold(key) }
   expect tiller.next_helm(reaching) == steady().helm
-  tiller.release(:to_starboard)
-  tiller.release(:ease)
+  tiller.release(:right)
+  tiller.release(:down)
   expect tiller.next_helm(reaching) == Helm { course: 68.5, sheet: 0.49 }
+}
+
+type Stroke = press(Key) | lift(Key) | pause
+
+fn either(down: [Key], one: Key, other: Key) -> F64 {
+  if down.has(one) or down.has(other) { 1.0 } else { 0.0 }
+}
+
+test "after any presses, a control acts at its one rate just while either of its keys is down" (
+  strokes: List<Stroke>,
+) {
+  var tiller = steady(), down = List<Key>()
+  for stroke in strokes {
+    match stroke {
+      :press(key) => {
+        tiller.hold(key)
+        down.push(key)
+      }
+      :lift(key) => {
+        tiller.release(key)
+        down.retain(other => other != key)
+      }
+      :pause => {
+        tiller.release_all()
+        down.clear()
+      }
+    }
+
+    tiller.helm = steady().helm
+    helm = tiller.next_helm(reaching)
+    expect helm.course == 70.0 + 1.5 * (either(down, :right, :d) - either(down, :left, :a))
+    expect helm.sheet.is_near(0.5 + 0.01 * (either(down, :down, :s) - either(down, :up, :w)), 1e-9)
+  }
 }
 
 test "a rehearsed wear runs downwind, and warns of a reef that's in the way" {
@@ -70,10 +103,10 @@ test "if the wind holds, a rehearsal warns of just the wears that touch, at any 
 
 test "a steering key that's still down when a wear is ordered doesn't leave the sail backed" {
   var tiller = steady(), dhow = reaching
-  tiller.hold(:to_starboard)
+  tiller.hold(:right)
   tiller.order_wear(dhow, breeze)
   for tick in 0..600 {
-    if tick == 1 { tiller.release(:to_starboard) }
+    if tick == 1 { tiller.release(:right) }
     dhow = dhow.sailed(tiller.next_helm(dhow), breeze, 50.0)
   }
 
@@ -85,7 +118,7 @@ type TickOfWear = Int where 0 <= it < 180
 
 test "at any moment of a wear, a touch on a key only nudges the course that follows it" (
   heading: Degrees,
-  control: Control,
+  key: Key,
   touched_at: TickOfWear,
 ) {
   var dhow = Boat(at(700.0, 500.0), bearing(F64(heading)), breeze)
@@ -94,8 +127,8 @@ test "at any moment of a wear, a touch on a key only nudges the course that foll
   promised = tiller.helm.course
   for _ in 0..touched_at { dhow = dhow.sailed(tiller.next_helm(dhow), breeze, 50.0) }
 
-  tiller.hold(control)
-  nudge = match control {
+  tiller.hold(key)
+  nudge = match key.control {
     :to_port => -1.5
     :to_starboard => 1.5
     else => 0.0
