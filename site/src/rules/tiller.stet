@@ -20,12 +20,12 @@ pub table Key | control: Control {
   s           | :ease
 }
 
-pub type Tiller { pub readonly helm: Helm, held: Set<Control> = Set() }
+pub type Tiller { pub readonly helm: Helm, held: Set<Key> = Set() }
 
 pub fn Tiller.new(helm: Helm) -> Tiller { Tiller { helm } }
 
-pub fn Tiller.hold(edit self, key: Key) { @held.add(key.control) }
-pub fn Tiller.release(edit self, key: Key) { @held.swap_remove(key.control) }
+pub fn Tiller.hold(edit self, key: Key) { @held.add(key) }
+pub fn Tiller.release(edit self, key: Key) { @held.swap_remove(key) }
 pub fn Tiller.release_all(edit self) { @held = Set() }
 pub fn Tiller.set_sheet(edit self, share: F64) { @helm.sheet = sail.sheet(share) }
 
@@ -60,7 +60,7 @@ pub fn Tiller.next_helm(edit self, dhow: Boat) -> Helm {
 }
 
 fn Tiller.push(self, control: Control) -> F64 {
-  if @held.has(control) { 1.0 } else { 0.0 }
+  if Key.all.any(key => key.control == control and @held.has(key)) { 1.0 } else { 0.0 }
 }
 
 // A wear lacks room if the boat would touch the bottom, or be stopped by the edge of the bay.
