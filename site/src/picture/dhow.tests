@@ -64,6 +64,35 @@ test "each boat's pennant and sail, and the player's instruments, show the wind 
   expect_true_instruments(lookout)
 }
 
+// A rival's sail is pale, and so is its name. Neither passes for any of these colors.
+fn expect_own_boat_whole(lookout: Lookout) {
+  own = lookout.truth.entrant(player)
+  (wind, shape) = (lookout.wind_at(own.boat.place), shape_of(lookout, own))
+  eye = List.filled_by(13, i => toward(wind.from - 30.0 + 5.0 * F64(i)))
+  rim = eye.map(way => lookout.color_at(own.boat.place + way * 64.0))
+  expect rim.filter(found => found.r < 200 or found.g > 150) == []
+
+  wedge = eye.map(way => lookout.color_at(own.boat.place + way * 48.0))
+  expect wedge.filter(found => found.g > 207) == []
+
+  middle = (shape.tack + shape.peak + shape.clew) / 3.0
+  cloth = [shape.tack, shape.peak, shape.clew].map(corner => (corner + middle) / 2.0)
+  deck = [-16.0, -12.0].map(forward => on_deck(own.boat, forward, -1.5, 2.0))
+  pennant = [3.0, 6.0, 9.0].map(length => shape.peak - toward(wind.from) * length)
+  warm = (cloth + deck + pennant).map(place => lookout.color_at(place))
+  expect warm.filter(found => found.b > 120 or found.r <= found.b) == []
+}
+
+test "among the rivals at Murogo Reef, the player's boat, pennant and wedge show whole"
+    with test_tabs {
+  set_time_limit(120s)
+  var lookout = Lookout(1, window: (1366, 768))
+  lookout.pause_at(14)
+  own = lookout.truth.entrant(player).boat
+  expect lookout.truth.entrants.all(entrant => entrant.boat.place.distance_to(own.place) < 70.0)
+  expect_own_boat_whole(lookout)
+}
+
 // The boat points up the picture, so a wind from the left puts its sail to the right.
 test "the sail is drawn on the side where it hangs, and further out as it's eased" {
   (from, rightward) = each((240.0, 1.0), (120.0, -1.0))

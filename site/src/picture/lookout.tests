@@ -8,22 +8,25 @@ import ../rules/evening { Evening }
 import ../rules/geometry { Vector, at }
 import ../rules/race { Race }
 import ../rules/wind { Wind }
+import ./camera { Camera }
 
-pub data Lookout { tab: BrowserTab, truth: Race }
+// `canvas` is the picture's size in pixels.
+pub data Lookout { tab: BrowserTab, truth: Race, canvas: Vector }
 
 pub const frame = 250ms
 
-// In this window, a pixel of the canvas is exactly one unit of the bay.
-pub fn Lookout.new(evening: Int, is_still: Bool = true) -> Lookout {
+// In the usual window, a pixel of the canvas is exactly one unit of the bay.
+pub fn Lookout.new(evening: Int, is_still: Bool = true, window: (Int, Int) = (1812, 1000)) -> Lookout {
   tab = open_blank_tab()
-  tab.resize(1812, 1000)
+  tab.resize(window.0, window.1)
   tab.set_reduced_motion(is_still)
   tab.visit("/")
   tab.set_frame_rate(4)
   tab.type("Evening", "{evening}")
   tab.click("Put to sea")
   tab.click("Cast off")
-  Lookout { tab, truth: Race(Evening(evening)) }
+  box = tab.bounding_box(the_bay())
+  Lookout { tab, truth: Race(Evening(evening)), canvas: at(box.width, box.height) }
 }
 
 // A frame is a quarter of a minute, so this stops on the minute's first tick.
@@ -41,8 +44,15 @@ pub fn Lookout.pause_at(edit self, minute: Int) {
   wait(frame)
 }
 
+pub fn Lookout.lens(self) -> Camera { camera.following(@canvas, @truth.entrant(player).boat.place) }
+
+pub fn Lookout.pixel_of(self, place: Vector) -> Vector {
+  (place - @lens().corner) * @lens().pixels_per_unit
+}
+
 pub fn Lookout.color_at(self, place: Vector) -> TestColor {
-  @tab.color_at(the_bay(), place.x, place.y)
+  pixel = @pixel_of(place)
+  @tab.color_at(the_bay(), pixel.x, pixel.y)
 }
 
 pub fn Lookout.has_color(self, place: Vector, wanted: Str) -> Bool {
