@@ -16,7 +16,11 @@ pub data Lookout { tab: BrowserTab, truth: Race, canvas: Vector }
 pub const frame = 250ms
 
 // In the usual window, a pixel of the canvas is exactly one unit of the bay.
-pub fn Lookout.new(evening: Int, is_still: Bool = true, window: (Int, Int) = (1812, 1000)) -> Lookout {
+pub fn Lookout.new(
+  evening: Int,
+  is_still: Bool = true,
+  window: (Int, Int) = (1812, 1000),
+) -> Lookout {
   tab = open_blank_tab()
   tab.resize(window.0, window.1)
   tab.set_reduced_motion(is_still)

@@ -36,6 +36,12 @@ pub fn draw(pen: Pen, race: Race, seconds: F64, has_marks: Bool = true) {
     identical(entrant, race.entrant(player)) and is_true_wind(wind, race, entrant.boat.place)
   }
 
+  // The player's wedge and boat go over every other boat and every name, so none can hide them.
+  claim before dhow.draw(_, _, _, _, sailors) { sailors == player or is_player_unpainted() }
+  claim before paint.label { is_player_unpainted() }
+  claim dhow.draw(sailors: player) called
+  claim if has_marks and not race.market.has_landed(player) { marks.draw_helm called }
+
   light = Light(race.minute(), seconds)
   own = race.entrant(player)
   seen = race.signs(own.boat)
@@ -58,6 +64,10 @@ pub fn draw(pen: Pen, race: Race, seconds: F64, has_marks: Bool = true) {
 
 spec fn is_true_wind(wind: Wind, race: Race, place: Vector) -> Bool {
   identical(wind, race.evening.weather.wind_at(place, F64(race.tick) / 60.0))
+}
+
+spec fn is_player_unpainted() -> Bool {
+  marks.draw_helm never called and dhow.draw(sailors: player) never called
 }
 
 fn draw_fleet(pen: Pen, light: Light, race: Race) {
