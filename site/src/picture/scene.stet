@@ -45,21 +45,22 @@ pub fn draw(pen: Pen, race: Race, seconds: F64, has_marks: Bool = true) {
   light = Light(race.minute(), seconds)
   own = race.entrant(player)
   seen = race.signs(own.boat)
+  has_helm = has_marks and not race.market.has_landed(player)
 
   sea.draw_ripples(pen, light)
   for entrant in race.entrants { dhow.draw_wake(pen, entrant.log.track, race.tick) }
-  if has_marks and not race.market.has_landed(player) {
-    marks.draw_landing(pen, seconds)
-    marks.draw_helm(pen, own, seen.pennant.wind)
-  }
+  if has_helm { marks.draw_landing(pen, seconds) }
 
   for plume in seen.plumes { smoke.draw_plume(pen, light, plume) }
   for grill in race.evening.grills { smoke.draw_grill(pen, light, grill, race.tick) }
-  draw_fleet(pen, light, race)
+  draw_rivals(pen, light, race)
   if has_marks {
     for grill in race.lit_grills() { smoke.announce(pen, grill, race.tick) }
     draw_names(pen, race)
   }
+
+  if has_helm { marks.draw_helm(pen, own, seen.pennant.wind) }
+  dhow.draw(pen, light, own.boat, seen.pennant.wind, player)
 }
 
 spec fn is_true_wind(wind: Wind, race: Race, place: Vector) -> Bool {
@@ -70,8 +71,8 @@ spec fn is_player_unpainted() -> Bool {
   marks.draw_helm never called and dhow.draw(sailors: player) never called
 }
 
-fn draw_fleet(pen: Pen, light: Light, race: Race) {
-  var farthest_first: List<Crew> = copy Crew.all
+fn draw_rivals(pen: Pen, light: Light, race: Race) {
+  var farthest_first = Crew.all.filter(each_crew => each_crew != player)
   farthest_first.sort_with((a, b) => race.entrant(a).boat.place.y < race.entrant(b).boat.place.y)
   for each_crew in farthest_first {
     boat = race.entrant(each_crew).boat
