@@ -33,6 +33,12 @@ pub fn Lookout.new(
   Lookout { tab, truth: Race(Evening(evening)), canvas: at(box.width, box.height) }
 }
 
+pub fn Lookout.resize(edit self, window: (Int, Int)) {
+  @tab.resize(window.0, window.1)
+  box = @tab.bounding_box(the_bay())
+  @canvas = at(box.width, box.height)
+}
+
 // A frame is a quarter of a minute, so this stops on the minute's first tick.
 pub fn Lookout.sail_until(edit self, minute: Int) {
   if @tab.is_visible("Sail on") { @tab.click("Sail on") }

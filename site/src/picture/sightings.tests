@@ -172,6 +172,50 @@ test "on the smallest phone, all ten grills can be read, and no marker covers an
   expect_all_wind_readable(lookout)
 }
 
+test "on a screen of any shape, each lit grill's wind shows once, in its plume or on a marker" {
+  set_time_limit(600s)
+  var lookout = Lookout(2, window: (390, 800))
+  windows = [(740, 360), (1024, 640), (600, 600), (844, 390), (360, 740), (667, 375), (568, 320)]
+  for i, window in windows {
+    lookout.resize(window)
+    lookout.sail_until(4 + 9 * i)
+    expect_all_wind_readable(lookout)
+  }
+}
+
+test "the news of a rival's landing hides no plume and no marker" {
+  set_time_limit(600s)
+  var lookout = Lookout(7, window: (390, 800))
+
+  // All three rivals have landed in the last five minutes, but a short screen only tells of two.
+  for (minute, window, toasts) in [(78, (390, 800), 3), (79, (800, 390), 2)] {
+    lookout.resize(window)
+    lookout.sail_until(minute)
+    expect lookout.tab.texts(css(".toast")).size == toasts
+    expect_all_wind_readable(lookout)
+  }
+}
+
+test "nor does the notice of a failed save" {
+  set_time_limit(240s)
+  var lookout = Lookout(1, window: (800, 390))
+  lookout.tab.set_storage_full(true)
+  lookout.tab.click("Sound")
+  lookout.sail_until(25)
+  expect lookout.tab.is_visible("Dismiss")
+  expect_all_wind_readable(lookout)
+}
+
+test "when the page is scrolled down to the orders, the markers keep to what still shows" {
+  set_time_limit(180s)
+  var lookout = Lookout(1, window: (390, 800))
+  lookout.tab.scroll_by(css("html"), 0.0, 250.0)
+  lookout.sail_until(14)
+  expect lookout.tab.bounding_box(the_bay()).y == -250.0
+  found = sightings(lookout)
+  expect found.size == 3 and found.all(sighting => sighting.box.y >= 250.0)
+}
+
 test "a press on a marker steers for the water beneath it" {
   set_time_limit(180s)
   var lookout = Lookout(1, window: (390, 800))
