@@ -115,6 +115,11 @@ aside h2 { font-size: 1.15rem }
 .dot { display: inline-block; width: 0.65rem; height: 0.65rem; border-radius: 50% }
 .toasts { --toasts-inset: auto auto 1rem 1rem }
 
+/* On a short screen, a third toast would leave no room for the markers, so the oldest goes. */
+@media (max-height: 37.5rem) {
+  .toast:nth-child(3) { display: none }
+}
+
 .lessons { display: grid; gap: 0.8rem; margin: 1rem 0; padding: 0; list-style: none }
 .lessons li { display: flex; gap: 0.7rem; margin: 0 }
 .lessons svg { flex: none; width: 1.3rem; height: 1.3rem; margin-top: 0.1rem }

@@ -1,4 +1,5 @@
 // Which part of the bay a canvas shows.
+import page { Rect }
 import ../rules/bay
 import ../rules/geometry { Vector, at }
 
@@ -26,6 +27,13 @@ pub fn on_the_town(pixels: Vector) -> Camera {
 pub fn is_cramped(pixels: Vector) -> Bool { fitting_scale(pixels) < least_pixels_per_unit }
 
 pub fn Camera.place_at(self, pixel: Vector) -> Vector { @corner + pixel / @pixels_per_unit }
+
+// The pixels that show a part of the bay.
+pub fn Camera.pixels_of(self, part: Rect) -> Rect {
+  start = (at(part.x, part.y) - @corner) * @pixels_per_unit
+  size = at(part.width, part.height) * @pixels_per_unit
+  Rect { x: start.x, y: start.y, width: size.x, height: size.y }
+}
 
 // A camera at the same scale that covers everywhere that this one could pan to.
 pub fn Camera.widened(self) -> Camera {

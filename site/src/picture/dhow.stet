@@ -2,6 +2,7 @@
 // above, so a point's height moves it straight up the picture.
 import browser
 import math { pi }
+import page { Rect }
 import ../rules/boat { Boat }
 import ../rules/crew { Crew, player }
 import ../rules/geometry { Vector, at, blend, toward }
@@ -20,6 +21,11 @@ fn on_deck(dhow: Boat, forward: F64, starboard: F64, height: F64) -> Vector {
     + toward(dhow.heading) * forward
     + toward(dhow.heading + 90.0) * starboard
     - at(0.0, height)
+}
+
+// A box that holds a boat on any heading, with its pennant and the player's wedge.
+pub fn bounds(place: Vector) -> Rect {
+  Rect { x: place.x - 66.0, y: place.y - 112.0, width: 132.0, height: 178.0 }
 }
 
 pub fn draw(pen: Pen, light: Light, dhow: Boat, wind: Wind, sailors: Crew) {

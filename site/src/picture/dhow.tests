@@ -108,3 +108,27 @@ test "the sail is drawn on the side where it hangs, and further out as it's ease
 
   expect 0.0 < reaches[0] < reaches[1] < reaches[2]
 }
+
+type Degrees = Int where 0 <= it < 360
+
+test "a boat's bounds hold its sail, its pennant and its wedge, all through a wear" (
+  heading: Degrees,
+  from: Degrees,
+) {
+  wind = Wind { from: bearing(F64(from)), knots: 15.0 }
+  var dhow = Boat(at(700.0, 600.0), bearing(F64(heading)), wind)
+  for tick in 0..400 {
+    dhow = dhow.sailed(Helm { course: dhow.heading, sheet: 1.0, wears: tick == 0 }, wind, 50.0)
+    (shape, box) = (sail_shape(dhow, wind, 0.0), bounds(dhow.place))
+    tip = shape.peak - toward(wind.from) * (9.0 + 1.2 * 15.0)
+    for point in [
+      shape.tack,
+      shape.clew,
+      shape.leech,
+      tip,
+      dhow.place + toward(wind.from) * 65.75,
+    ] {
+      expect box.x < point.x < box.x + box.width and box.y < point.y < box.y + box.height
+    }
+  }
+}

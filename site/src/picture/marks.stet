@@ -41,14 +41,21 @@ pub fn draw_helm(pen: Pen, entrant: Entrant, wind: Wind) {
 }
 
 // An arrow whose middle is at `center`.
-pub fn draw_arrow(pen: Pen, center: Vector, along: Vector, style: Str, width: F64) {
+pub fn draw_arrow(
+  pen: Pen,
+  center: Vector,
+  along: Vector,
+  style: Str,
+  width: F64,
+  barb: F64 = 9.0,
+) {
   tip = center + along / 2.0
   pen.begin_path()
   paint.follow(pen, [tip - along, tip])
   paint.follow(pen, [
-    tip + toward(along.bearing() + 150.0) * 9.0,
+    tip + toward(along.bearing() + 150.0) * barb,
     tip,
-    tip + toward(along.bearing() - 150.0) * 9.0,
+    tip + toward(along.bearing() - 150.0) * barb,
   ])
   paint.stroke(pen, style, width)
 }

@@ -5,6 +5,7 @@ import ../rules/geometry { Vector }
 import ../rules/race { Race }
 import ../rules/wind { Wind }
 import ./dhow
+import ./markers { Screen }
 import ./marks
 import ./light { Light }
 import ./paint { Pen }
@@ -61,6 +62,20 @@ pub fn draw(pen: Pen, race: Race, seconds: F64, has_marks: Bool = true) {
 
   if has_helm { marks.draw_helm(pen, own, seen.pennant.wind) }
   dhow.draw(pen, light, own.boat, seen.pennant.wind, player)
+}
+
+// The markers go over everything else, and leave the pen in their own units.
+pub fn draw_markers(pen: Pen, race: Race, screen: Screen, dots_per_pixel: F64) {
+  // Only a lit grill has a marker, which goes with the wind there.
+  claim before markers.draw(_, marker) {
+    is_true_wind(marker.plume.wind, race, marker.plume.place) and any grill in race.evening.grills {
+      grill.lit_at <= race.tick and identical(grill.place, marker.plume.place)
+    }
+  }
+
+  for marker in markers.arrange(race.signs(race.entrant(player).boat), screen) {
+    markers.draw(pen, marker, dots_per_pixel)
+  }
 }
 
 spec fn is_true_wind(wind: Wind, race: Race, place: Vector) -> Bool {

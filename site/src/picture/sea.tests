@@ -4,6 +4,7 @@ import ../rules/crew { player }
 import ../rules/geometry { toward }
 import ./camera
 import ./lookout { Lookout, distance_to_line }
+import ./sightings
 
 with test_tabs
 
@@ -89,21 +90,25 @@ test "as the tide falls, the surf is where a keel would touch, and the sand is d
 }
 
 test "on a phone, where the picture follows the boat, the ground stays in its place" {
-  set_time_limit(120s)
-  var lookout = Lookout(1)
-  lookout.tab.resize(390, 800)
+  set_time_limit(240s)
+  var lookout = Lookout(1, window: (390, 800))
   lookout.pause_at(15)
   box = lookout.tab.bounding_box(the_bay())
   lens = camera.following(at(box.width, box.height), lookout.truth.entrant(player).boat.place)
   expect lens.corner.x > 300.0
 
   // A pixel is nearly two units here.
+  marked = sightings.marker_boxes(lookout)
   var checked = 0
   for edge in sand_edges(lookout) {
     pixels = [-3.0, 3.0].map(
       units => (edge.place + edge.seaward * units - lens.corner) * lens.pixels_per_unit
     )
     if not pixels.all(pixel => 0.0 < pixel.x < box.width and 0.0 < pixel.y < box.height) {
+      continue
+    }
+
+    if pixels.any(pixel => marked.any(card => card.overlaps(sightings.square(pixel, 1.0)))) {
       continue
     }
 

@@ -15,7 +15,7 @@ fn pixel(lookout: Lookout, place: Vector) -> TestColor {
   lookout.tab.color_at(the_bay(), place.x.floor() + 0.5, place.y.floor() + 0.5)
 }
 
-fn square(center: Vector, half: F64) -> BoundingBox {
+pub fn square(center: Vector, half: F64) -> BoundingBox {
   BoundingBox { x: center.x - half, y: center.y - half, width: 2.0 * half, height: 2.0 * half }
 }
 
@@ -86,6 +86,10 @@ fn sightings(lookout: Lookout) -> List<Sighting> {
 
   found.sort_with((a, b) => a.box.x < b.box.x)
   found
+}
+
+pub fn marker_boxes(lookout: Lookout) -> List<BoundingBox> {
+  sightings(lookout).map(sighting => sighting.box)
 }
 
 fn Sighting.shows(self, from: F64, knots: F64) -> Bool {

@@ -1,6 +1,7 @@
 // The grills and their plumes. A plume lies along the wind at its grill, and is longer the harder
 // that blows.
 import browser
+import page { Rect }
 import ../rules/clock
 import ../rules/geometry { Vector, at, ramp, toward }
 import ../rules/grills { Grill }
@@ -10,8 +11,27 @@ import ./paint { Pen }
 
 const puffs_per_plume = 44
 
+fn reach(plume: Sign) -> Vector {
+  toward(plume.wind.downwind()) * (30.0 + 12.0 * plume.wind.knots)
+}
+
+// A chain of boxes over the body of a plume, from its grill to where it fades out. Its length is
+// the wind's strength, so it can't be read unless they all show.
+pub fn outline(plume: Sign) -> List<Rect> {
+  link = reach(plume) * (0.95 / 6.0)
+  List.filled_by(6, i => {
+    (from, to) = (plume.place + link * F64(i), plume.place + link * F64(i + 1))
+    Rect {
+      x: min(from.x, to.x) - 6.0,
+      y: min(from.y, to.y) - 6.0,
+      width: link.x.abs() + 12.0,
+      height: link.y.abs() + 12.0,
+    }
+  })
+}
+
 pub fn draw_plume(pen: Pen, light: Light, plume: Sign) {
-  along = toward(plume.wind.downwind()) * (30.0 + 12.0 * plume.wind.knots)
+  along = reach(plume)
   across = toward(plume.wind.from + 90.0)
 
   // A shadow under the smoke lets it be seen against the white houses too.

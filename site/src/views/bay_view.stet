@@ -1,9 +1,11 @@
 // The canvas that the race is drawn on, and steering by pointing at it.
 import browser
 import icons { Icon }
+import page { Rect }
 import ../game
 import ../picture/backdrop { Backdrop }
 import ../picture/camera { Camera }
+import ../picture/markers { Screen }
 import ../picture/marks
 import ../picture/paint
 import ../picture/scene
@@ -38,6 +40,15 @@ task drop_pointer {
   @pointer = none
 }
 
+// What hides parts of the picture, in its own pixels. The first is any that has scrolled off the
+// top.
+fn covers() -> List<Rect> {
+  picture = page.rect(".bay") else return []
+  boxes = [Rect { ..picture, height: -picture.y }]
+    + [".callout", ".zoom", ".toasts", "#notices"].filter_map(page.rect)
+  boxes.map(box => Rect { ..box, x: box.x - picture.x, y: box.y - picture.y })
+}
+
 fn animate(canvas: HTMLCanvasElement) {
   var scenery = Backdrop()
   loop {
@@ -60,6 +71,9 @@ fn animate(canvas: HTMLCanvasElement) {
         ),
       )
     }
+
+    screen = Screen { size, lens: lens(size), covers: covers() }
+    scene.draw_markers(pen, game.tonight, screen, sharpness)
   }
 }
 

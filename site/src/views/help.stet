@@ -23,6 +23,13 @@ pub view Lessons() {
       </p>
     </li>
     <li>
+      <Icon name={icons.move_up_right}/>
+      <p>
+        <b>"A marker"</b>
+        " at the edge stands in for smoke that you can't see. It sits toward its grill, and its arrow points downwind."
+      </p>
+    </li>
+    <li>
       <Icon name={icons.refresh_cw}/>
       <p>
         <b>"Wear round"</b>

@@ -25,6 +25,10 @@ test "someone who comes back is offered the next evening, and can see their best
   expect text_of(tab, "#best") == "Your best on this evening: home at 18:45, for 96,000 shillings."
 }
 
+test "the lessons say what a marker is" {
+  expect open_tab("/").has_text(css(".lessons"), "A marker at the edge stands in for smoke")
+}
+
 test "the first screen fits a phone" {
   tab = open_tab("/")
   tab.resize(360, 740)
