@@ -36,11 +36,7 @@ pub fn for_boxes(targets: [Vector], size: Vector, picture: Vector, taken: [Rect]
     invariant are_apart(boxes)
 
     for i in 0..boxes.size {
-      invariant are_apart(boxes)
-
       for j in 0..i {
-        invariant are_apart(boxes)
-
         (apart, wanted) = (middle(boxes[i]) - middle(boxes[j]), targets[i] - targets[j])
         if apart.x * wanted.x + apart.y * wanted.y < 0.0 { boxes.swap(i, j) }
       }
