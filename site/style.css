@@ -125,6 +125,10 @@ aside h2 { font-size: 1.15rem }
 .lessons svg { flex: none; width: 1.3rem; height: 1.3rem; margin-top: 0.1rem }
 .lessons svg, .lessons b { color: #ffc94d }
 
+@media (max-height: 37.5rem) {
+  dialog .lessons { gap: 0.4rem; margin: 0.6rem 0; font-size: 0.8rem }
+}
+
 /* The closing chart. */
 .closing {
   display: grid;
