@@ -32,6 +32,7 @@ h1, h2, h3, p, dl, dd { margin: 0 }
 .chooser { display: grid; grid-template-columns: 6rem 1fr; align-items: end; gap: 0.6rem; margin-top: 0.4rem }
 .chooser :is(input, button) { align-self: end; width: 100%; height: 2.8rem; font-size: 1.1rem }
 .chooser input { background: var(--card) }
+.refusal { color: #ffa79c; font-size: 0.8rem }
 
 /* The race: the bay fills the window, beside one narrow panel. */
 .voyage { display: grid; grid-template: minmax(0, 1fr) / minmax(0, 1fr) 19.5rem; height: 100dvh }

@@ -64,10 +64,22 @@ view EveningChooser() {
   var chosen: EveningNumber? = records.next_evening()
 
   <form class="chooser" on.submit={if @chosen is some(number) { game.prepare(number) }}>
-    <label>"Evening" <input inputmode="numeric" value={edit @chosen}/></label>
+    <label>
+      "Evening"
+      <input
+        inputmode="numeric"
+        aria-invalid={@chosen is none}
+        aria-describedby="best"
+        value={edit @chosen}
+      />
+    </label>
     <button class="primary" autofocus disabled={@chosen is none}>"Put to sea"</button>
   </form>
-  <Best number={@chosen else 0}/>
+  if @chosen is some(number) {
+    <Best number={number}/>
+  } else {
+    <p class="refusal" id="best" role="alert">"Choose an evening from 1 to 999,999."</p>
+  }
 }
 
 pub view Best(number: Int) {

@@ -5,12 +5,15 @@ with test_tabs
 
 test "any evening can be chosen by its number, but not by anything else" {
   tab = open_tab("/")
-  for mistake in ["", "0", "soon", "1000000"] {
+  for mistake in ["", "0", "soon", "abc", "1000000"] {
     tab.type("Evening", mistake)
+    tab.press("enter")
     expect tab.is_disabled("Put to sea")
+    expect text_of(tab, "[role=alert]") == "Choose an evening from 1 to 999,999."
   }
 
   tab.type("Evening", "37")
+  expect text_of(tab, "[role=alert]") == ""
   expect tab.is_focused("Evening")
   tab.press("enter")
   expect text_of(tab, "h1") == "Evening 37"
