@@ -74,6 +74,8 @@ test "at any time on the chart, its arrows, its shallows and its boats are as th
   grid = List.filled_by(15 * 8, i => at(F64(50 + 100 * (i % 15)), F64(360 + 84 * (i / 15))))
   for minute in [5, 45, 80] {
     reader.wind_to(minute)
+    time = clock.time_of_day(reader.truth.tick)
+    expect tab.has_text(css("#banks"), "The banks are drawn for the slider's time, {time}.")
     middles = grid.filter(place => reader.is_blank_round(place))
     expect middles.size >= 20
     expect middles.filter(middle => not reader.has_true_arrow(middle)) == []

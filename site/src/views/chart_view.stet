@@ -63,6 +63,9 @@ pub view Chart() {
       />
       <span id="chart-time">{clock.time_of_day(@tick)}</span>
     </div>
+    <p class="hint" id="banks">
+      "The banks are drawn for the slider's time, {clock.time_of_day(@tick)}. A route that seems to cross a dry one passed when the tide was higher."
+    </p>
     <p class="hint">
       "○ wore round · × ran aground · The arrows are the true wind, which no skipper could see."
     </p>
