@@ -116,11 +116,6 @@ aside h2 { font-size: 1.15rem }
 .dot { display: inline-block; width: 0.65rem; height: 0.65rem; border-radius: 50% }
 .toasts { --toasts-inset: auto auto 1rem 1rem }
 
-/* On a short screen, a third toast would leave no room for the markers, so the oldest goes. */
-@media (max-height: 37.5rem) {
-  .toast:nth-child(3) { display: none }
-}
-
 .lessons { display: grid; gap: 0.8rem; margin: 1rem 0; padding: 0; list-style: none }
 .lessons li { display: flex; gap: 0.7rem; margin: 0 }
 .lessons svg { flex: none; width: 1.3rem; height: 1.3rem; margin-top: 0.1rem }
@@ -162,7 +157,32 @@ aside h2 { font-size: 1.15rem }
   .title { grid-template: 46dvh auto / minmax(0, 1fr) }
   .title section { padding: 1.2rem }
   .voyage { grid-template: minmax(16rem, calc(100dvh - 16rem)) auto / minmax(0, 1fr); height: auto }
-  .toasts { --toasts-inset: 4rem 1rem auto auto }
   .callout { font-size: 0.9rem }
-  aside { gap: 0.6rem; padding: 0.6rem 0.8rem }
+}
+
+/* On a phone the helm closes up, which leaves three lines beneath it for the news, off the bay. */
+@media (max-aspect-ratio: 1), (max-height: 37.5rem) {
+  aside { gap: 0.35rem; padding: 0.35rem 0.8rem }
+  .helm { gap: 0.3rem 0.6rem; padding: 0.45rem 0.8rem }
+  .toasts { --toasts-inset: auto 0 0 auto; gap: 0; width: 19.5rem; max-width: none; padding: 0 }
+  .toasts > * { gap: 0 }
+  .toast {
+    width: 100%;
+    min-height: 0;
+    margin: 0;
+    padding: 0 0.8rem;
+    border: 0;
+    border-radius: 0;
+    background: #ffe2a0;
+    box-shadow: none;
+    color: #12152e;
+    font-size: 0.8rem;
+    line-height: 1rem;
+    pointer-events: none;
+  }
+  .toast button { display: none }
+}
+
+@media (max-aspect-ratio: 1) {
+  .toasts { width: 100% }
 }

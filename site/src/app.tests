@@ -245,6 +245,30 @@ test "on a small screen of any shape, every control is in view and clear of the 
   }
 }
 
+test "on a phone of any shape, the news of three landings is in sight, off the bay and the helm" {
+  set_time_limit(300s)
+  tab = open_blank_tab()
+  tab.add_touch_screen()
+  tab.resize(320, 568)
+  tab.visit("/")
+  tab.set_frame_rate(4)
+  tab.type("Evening", "7")
+  tab.tap("Put to sea")
+  tab.tap("Cast off")
+  wait(78s)
+  for (width, height) in [(320, 568), (390, 800), (600, 600), (568, 320), (740, 360), (932, 430)] {
+    tab.resize(width, height)
+    news = tab.bounding_boxes(css(".toast"))
+    kept_clear = tab.bounding_boxes(css(".bay, .instruments, aside button, aside input"))
+    expect news.size == 3
+    for line in news {
+      expect line.x >= 0.0 and line.x + line.width <= F64(width)
+      expect line.y >= 0.0 and line.y + line.height <= F64(height)
+      expect kept_clear.filter(box => box.overlaps(line)) == []
+    }
+  }
+}
+
 test "on the smallest upright phone, the lessons leave the pause's last button in view" {
   tab = under_way()
   tab.resize(320, 568)

@@ -191,8 +191,8 @@ test "the news of a rival's landing hides no plume and no marker" {
   set_time_limit(600s)
   var lookout = Lookout(7, window: (390, 800))
 
-  // All three rivals have landed in the last five minutes, but a short screen only tells of two.
-  for (minute, window, toasts) in [(78, (390, 800), 3), (79, (800, 390), 2)] {
+  // The rivals land from 18:44 to 18:47. Only the last of these windows has the news over the bay.
+  for (minute, window, toasts) in [(78, (390, 800), 3), (79, (800, 390), 3), (80, (900, 620), 2)] {
     lookout.resize(window)
     lookout.sail_until(minute)
     expect lookout.tab.texts(css(".toast")).size == toasts
