@@ -1,6 +1,7 @@
 // The sea, the sky and the town change slowly and are costly to paint. So they're kept on a canvas
 // of their own, which is repainted a few times a second.
 import browser
+import ../rules/crew { player }
 import ../rules/race { Race }
 import ./camera { Camera }
 import ./light { Light }
@@ -12,7 +13,7 @@ import ./town
 // In this time the surf line moves by less than a pixel.
 const ticks_between_paintings = 12
 
-data Subject { evening: Int, moment: Int, camera: Camera, sharpness: F64 }
+data Subject { evening: Int, moment: Int, draft: F64, camera: Camera, sharpness: F64 }
 
 pub type Backdrop { canvas: HTMLCanvasElement, painted: Subject? = none }
 
@@ -23,6 +24,7 @@ pub fn Backdrop.draw(edit self, pen: Pen, lens: Camera, sharpness: F64, race: Ra
   subject = Subject {
     evening: race.evening.number,
     moment: race.tick / ticks_between_paintings,
+    draft: race.entrant(player).boat.draft(),
     camera: wide,
     sharpness,
   }
@@ -38,7 +40,7 @@ pub fn Backdrop.draw(edit self, pen: Pen, lens: Camera, sharpness: F64, race: Ra
 fn repaint(canvas: HTMLCanvasElement, subject: Subject, race: Race) {
   pen = paint.pen_for(canvas, subject.camera, subject.sharpness) else return
   light = Light(race.minute(), race.minute())
-  sea.draw(pen, subject.camera, light, race.tide())
+  sea.draw(pen, subject.camera, light, race.tide(), subject.draft)
   sky.draw(pen, subject.camera, light)
   town.draw(pen, light)
 }

@@ -23,7 +23,8 @@ const paper = "#f6eedb"
 const ink = "#4a3d33"
 
 pub fn draw(pen: Pen, race: Race, tick: Int) {
-  draw_ground(pen, bay.tide(race.evening.high_water, clock.minutes(tick)))
+  tide = bay.tide(race.evening.high_water, clock.minutes(tick))
+  draw_ground(pen, tide, race.entrant(player).boat.draft())
   draw_wind(pen, race.evening, clock.minutes(tick))
   draw_names(pen)
   draw_key(pen)
@@ -35,11 +36,11 @@ pub fn draw(pen: Pen, race: Race, tick: Int) {
   for entrant in reverse race.entrants { draw_route(pen, entrant, tick) }
 }
 
-fn draw_ground(pen: Pen, tide: F64) {
+fn draw_ground(pen: Pen, tide: F64, draft: F64) {
   paint.block(pen, at(bay.width / 2.0, bay.height), bay.width, bay.height, paper)
   trace_ground(pen, sheet, 0.0)
   paint.fill(pen, "#dde8dc")
-  trace_ground(pen, sheet, tide - bay.draft)
+  trace_ground(pen, sheet, tide - draft)
   paint.stroke(pen, "#5f8a92", 3.0)
   paint.fill(pen, "#b2d4d2")
   trace_ground(pen, sheet, tide)

@@ -8,11 +8,11 @@ import ./contours { horizon, trace_ground, trace_shoals }
 import ./light { Light, scatter }
 import ./paint { Pen }
 
-pub fn draw(pen: Pen, camera: Camera, light: Light, tide: F64) {
+pub fn draw(pen: Pen, camera: Camera, light: Light, tide: F64, draft: F64) {
   draw_deep_water(pen, camera, light)
-  draw_shallows(pen, camera, light, tide)
+  draw_shallows(pen, camera, light, tide, draft)
   draw_dry_ground(pen, camera, light, tide)
-  draw_coral_heads(pen, light, tide)
+  draw_coral_heads(pen, light, tide, draft)
   draw_nets(pen, light)
 }
 
@@ -50,16 +50,16 @@ pub fn draw_ripples(pen: Pen, light: Light) {
   paint.stroke(pen, light.between(0xfff0c0, 0xffb497, 0x7f95d8).css(alpha: 0.26), 1.4)
 }
 
-// Water pales as it shoals. The line of surf is exactly where a keel would touch.
-fn draw_shallows(pen: Pen, camera: Camera, light: Light, tide: F64) {
+// Water pales as it shoals. The line of surf is exactly where the player's keel would touch.
+fn draw_shallows(pen: Pen, camera: Camera, light: Light, tide: F64, draft: F64) {
   for level in [0.0, 0.45, 0.9, 1.4, 1.9] {
-    if level >= tide - bay.draft { break }
+    if level >= tide - draft { break }
 
     trace_ground(pen, camera, level)
     paint.fill(pen, light.between(0x5fdcc8, 0x55b4b4, 0x2f7290).css(alpha: 0.17))
   }
 
-  trace_ground(pen, camera, tide - bay.draft)
+  trace_ground(pen, camera, tide - draft)
   surf = light.between(0xffffff, 0xffeee4, 0xbfd2f2)
   paint.stroke(pen, surf.css(alpha: 0.16), 11.0)
   paint.stroke(pen, surf.css(alpha: 0.9), 3.5)
@@ -79,7 +79,7 @@ fn draw_dry_ground(pen: Pen, camera: Camera, light: Light, tide: F64) {
   paint.fill(pen, light.falling_on(0xb08d74))
 }
 
-fn draw_coral_heads(pen: Pen, light: Light, tide: F64) {
+fn draw_coral_heads(pen: Pen, light: Light, tide: F64, draft: F64) {
   dry = [light.falling_on(0x7d5c52), light.falling_on(0xd98f7a), light.falling_on(0x94745c)]
   wet = light.falling_on(0x2f7f80, alpha: 0.4)
   for n, shoal in bay.shoals {
@@ -87,7 +87,7 @@ fn draw_coral_heads(pen: Pen, light: Light, tide: F64) {
 
     for i in 0..30 {
       share = scatter(i, n).sqrt() * 0.85
-      if share + 0.08 > shoal.share_above(tide - bay.draft) { continue }
+      if share + 0.08 > shoal.share_above(tide - draft) { continue }
 
       place = shoal.center + shoal.foot(tau * scatter(i, n + 20)) * share
       style = if share < shoal.share_above(tide) { dry[i % 3] } else { wet }

@@ -39,7 +39,7 @@ fn is_surf_ahead(dhow: Boat, tide: F64) -> Bool {
   for distance in [12.0, 24.0, 36.0, 48.0] {
     place = dhow.place + toward(dhow.heading) * distance
     if place.distance_to(bay.landing) <= bay.landing_radius { return false }
-    if tide - bay.bed_height(place) < bay.draft { return true }
+    if tide - bay.bed_height(place) < dhow.draft() { return true }
   }
 
   false

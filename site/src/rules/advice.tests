@@ -23,3 +23,9 @@ test "the mate warns of a bank only once the tide has made it a danger" {
 test "the mate calls back a boat at the edge of the picture" {
   expect for_boat(Boat(at(1484.0, 900.0), 90.0, abeam), abeam, 3.0) == :leaving
 }
+
+test "the mate takes water that's 0.72 m deep for surf only with five or six baskets" {
+  baskets = each(2..=6)
+  dhow = Boat(at(700.0, 450.0), 90.0, abeam, baskets: baskets)
+  expect for_boat(dhow, abeam, 0.72) == if baskets >= 5 { :surf_ahead } else { :drawing }
+}

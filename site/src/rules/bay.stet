@@ -9,8 +9,6 @@ pub const height = 1000.0
 pub const landing = at(750.0, 322.0)
 pub const landing_radius = 52.0
 
-// A dhow touches the bottom in less water than this.
-pub const draft = 0.7
 pub const low_water = 0.9
 
 pub type Ground = sand | coral | island

@@ -1,7 +1,12 @@
+import ./weight
+
+const draft = weight.draft(weight.usual)
+const deepest_draft = weight.draft(6)
+
 test "the tide only falls, and never closes the deep channels" {
   minute = F64(each(0..210))
   expect tide(3.4, minute + 1.0) <= tide(3.4, minute)
-  expect tide(3.4, minute) > draft
+  expect tide(3.4, minute) > deepest_draft
 }
 
 test "the ebb closes the passage beside Changuu, and then uncovers it" {
@@ -24,4 +29,6 @@ test "the edge that's drawn for the beach is where it has that height" {
   expect bed_height(at(x, beach_y(x, 1.5))).is_near(1.5, 1e-9)
 }
 
-test "a boat can reach the landing at low water" { expect low_water - bed_height(landing) > draft }
+test "a boat can reach the landing at low water" {
+  expect low_water - bed_height(landing) > deepest_draft
+}

@@ -3,6 +3,7 @@ import ./bay
 import ./clock { minutes_per_tick }
 import ./geometry { Bearing, Vector, bearing, toward, turn }
 import ./sail { Sheet, Side }
+import ./weight { Baskets }
 import ./wind { Wind }
 
 // A knot is a nautical mile in an hour.
@@ -33,15 +34,28 @@ pub type Boat {
   pub readonly knots: Knots,
   pub readonly sheet: Sheet,
   pub readonly side: Side,
+  pub readonly baskets: Baskets,
   pub readonly rig: Rig = :set,
   pub readonly is_aground: Bool = false,
 }
 
 // A boat that's just getting under way, with its sail set for the wind.
-pub fn Boat.new(place: Vector, heading: Bearing, wind: Wind) -> Boat {
+pub fn Boat.new(
+  place: Vector,
+  heading: Bearing,
+  wind: Wind,
+  baskets: Baskets = weight.usual,
+) -> Boat {
   angle = turn(heading, wind.from)
   side: Side = if angle > 0.0 { :port } else { :starboard }
-  Boat { place, heading, knots: 2.0, sheet: sail.best_sheet(angle.abs()), side }
+  Boat { place, heading, knots: 2.0, sheet: sail.best_sheet(angle.abs()), side, baskets }
+}
+
+pub fn Boat.draft(self) -> F64 { weight.draft(@baskets) }
+
+// The speed in knots that it settles at, with its sail well trimmed and on the right side.
+pub fn Boat.best_speed(self, off_wind: F64, wind_knots: F64) -> F64 {
+  sail.best_speed(off_wind, wind_knots) * weight.pace(@baskets)
 }
 
 pub fn Boat.wind_angle(self, wind: Wind) -> F64 { turn(@heading, wind.from) }
@@ -84,6 +98,8 @@ pub fn Boat.sailed(self, helm: Helm, wind: Wind, tide: F64) -> Boat {
   claim if @rig != :set { (result.rig == :set) == (result.side != @side) }
   claim if @rig != :set { result.heading == @turned_toward(wind.downwind()) }
 
+  claim result.baskets == @baskets
+
   (rig, side) = @next_rig(helm, wind)
   (place, knots, is_aground) = @moved(@next_knots(wind), tide)
   Boat {
@@ -92,6 +108,7 @@ pub fn Boat.sailed(self, helm: Helm, wind: Wind, tide: F64) -> Boat {
     knots,
     sheet: @next_sheet(helm),
     side,
+    baskets: @baskets,
     rig,
     is_aground,
   }
@@ -126,7 +143,7 @@ fn Boat.next_knots(self, wind: Wind) -> Knots {
   if @rig is :swinging(_) { return slowed(@knots, 0.25) }
 
   pull = sail.trim_pull(@sheet, angle.abs()) * sail.side_pull(@side, angle)
-  settled = sail.best_speed(angle.abs(), wind.knots) * pull
+  settled = @best_speed(angle.abs(), wind.knots) * pull
 
   // A laden hull carries its way, so it's slower to lose speed than to gather it.
   rate = if settled > @knots { 0.7 } else { 0.35 }
@@ -146,11 +163,11 @@ fn Boat.moved(self, free_knots: Knots, tide: F64) -> (Vector, Knots, Bool) {
   step = toward(@heading) * (knots * units_per_knot_minute * minutes_per_tick)
   ahead = @place + step
   if not bay.is_inside(ahead) {
-    return (@place, 0.0, tide - bay.bed_height(@place) < bay.draft)
+    return (@place, 0.0, tide - bay.bed_height(@place) < @draft())
   }
 
   bed = bay.bed_height(ahead)
-  if tide - bed >= bay.draft { return (ahead, knots, false) }
+  if tide - bed >= @draft() { return (ahead, knots, false) }
 
   // Dry ground stops a boat, though one that the tide has left there can be dragged downhill.
   if bed >= tide and bed > bay.bed_height(@place) { return (@place, 0.0, true) }

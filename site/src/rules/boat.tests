@@ -128,3 +128,23 @@ test "a boat that the edge has stopped is aground only if the water there is too
   boat = held(Boat(at(16.0, 727.0), 270.0, from_town), trimmed(270.0), 2, tide: tide)
   expect boat.knots == 0.0 and boat.is_aground == is_aground
 }
+
+test "where four baskets settle at 7.5 knots, six settle at 6.9, and two at 8.1" {
+  (baskets, knots) = each((2, 8.1), (4, 7.5), (6, 6.9))
+  wind = Wind { from: 0.0, knots: 7.5 * 9.0 / 5.5 }
+  var boat = Boat(at(300.0, 400.0), 120.0, wind, baskets: baskets)
+  for _ in 0..1200 { boat = boat.sailed(trimmed(120.0), wind, flood) }
+  expect boat.knots.is_near(knots, 0.001)
+}
+
+test "water that's 0.72 m deep drags a boat with five or six baskets, and no other" {
+  baskets = each(2..=6)
+  boat = Boat(at(700.0, 420.0), 90.0, from_town, baskets: baskets)
+  later = held(boat, trimmed(90.0), 300, tide: 0.72)
+  expect bay.bed_height(later.place) == 0.0
+  expect if baskets >= 5 {
+    later.is_aground and later.knots == 1.2
+  } else {
+    not later.is_aground and later.knots > 5.0
+  }
+}

@@ -33,6 +33,8 @@ pub type Race {
   claim every i, entrant in @entrants {
     Int(entrant.crew) == i and entrant.hold == @evening.entries[i].hold
   }
+  // It sails with the weight of that catch.
+  claim every entrant in @entrants { entrant.boat.baskets == entrant.hold.size }
   // A boat has sold if it has reached the jetty without giving up, and only then.
   claim every entrant in @entrants { @market.has_landed(entrant.crew) == has_delivered(entrant) }
   // Only the player gives up, and then fills no order.
@@ -69,16 +71,22 @@ pub fn Race.new(evening: Evening) -> Race {
   claim is_permutation(result.market.orders, evening.orders) and result.market.arrivals.is_empty()
   claim every entrant in result.entrants { not entrant.has_given_up }
 
-  // Every boat sets off alike, pointing at the jetty and trimmed to its own pennant.
+  // Every boat sets off alike but for its load, pointing at the jetty and trimmed to its own
+  // pennant.
   claim every i, entry in evening.entries {
-    spec dhow = Boat(entry.start, entry.start.bearing_to(bay.landing), result.wind_at(entry.start))
+    spec dhow = Boat(
+      entry.start,
+      entry.start.bearing_to(bay.landing),
+      result.wind_at(entry.start),
+      baskets: entry.hold.size,
+    )
     identical(result.entrants[i].boat, dhow)
       and identical(result.entrants[i].helm, Helm { course: dhow.heading, sheet: dhow.sheet })
   }
 
   entrants = evening.entries.map(entry => {
     wind = evening.weather.wind_at(entry.start, 0.0)
-    dhow = Boat(entry.start, entry.start.bearing_to(bay.landing), wind)
+    dhow = Boat(entry.start, entry.start.bearing_to(bay.landing), wind, baskets: entry.hold.size)
     helm = Helm { course: dhow.heading, sheet: dhow.sheet }
     Entrant { crew: entry.crew, hold: entry.hold, boat: dhow, helm, log: Logbook(entry.start) }
   })

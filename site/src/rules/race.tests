@@ -2,8 +2,10 @@ import random
 import ./geometry { at }
 
 // The player's boat heads for the corner and stays there.
-fn left_to_rivals(number: Int) -> Race {
-  var race = Race(Evening(number))
+fn left_to_rivals(number: Int) -> Race { sailed_by_rivals(Evening(number)) }
+
+fn sailed_by_rivals(tonight: Evening) -> Race {
+  var race = Race(tonight)
   while race.market.arrivals.size < 3 and not race.is_over() {
     race.advance(Helm { course: 180.0, sheet: 1.0 })
   }
@@ -16,6 +18,30 @@ test "every rival gets home well before the market closes, with hardly a scrape"
   race = left_to_rivals(each(1..=40))
   expect race.market.arrivals.size == 3 and race.minute() < 170.0
   expect race.entrants[1..].all(rival => rival.log.ticks_aground < 5 * 60)
+}
+
+test "so does a rival with the lightest load or the heaviest" {
+  set_time_limit(120s)
+  var tonight = Evening(each(1..=20))
+  baskets = each(2, 5)
+  for edit entry in tonight.entries { entry.hold = List.filled(baskets, Fish.snapper) }
+  race = sailed_by_rivals(tonight)
+  expect race.market.arrivals.size == 3 and race.minute() < 170.0
+  expect race.entrants[1..].all(rival => rival.log.ticks_aground < 5 * 60)
+}
+
+// People compare their times and keep their bests, so these have to stay as they've always been.
+test "on a single evening, the rivals land at the same ticks as ever, and sell for the same" {
+  (number, landings) = each(
+    (1, "bahati 4953 106000, nyota 5074 74000, subira 5264 43000"),
+    (2, "nyota 4842 94000, bahati 5499 76000, subira 5755 51000"),
+    (7, "nyota 4466 100000, bahati 4662 77000, subira 4664 50000"),
+    (9, "nyota 6739 101000, subira 7039 73000, bahati 7083 44000"),
+    (12, "nyota 5599 104000, bahati 5683 75000, subira 8242 45000"),
+  )
+  stalls = left_to_rivals(number).market
+  expect stalls.arrivals.map(it => "{it.crew.name} {it.tick} {stalls.takings(it.crew)}").join(", ")
+    == landings
 }
 
 test "a boat lands at the tick when it reaches the jetty, and then stays there" {

@@ -79,26 +79,29 @@ fn traced(last: Candidate, tried: [Candidate]) -> List<Waypoint> {
 
 // Where one more leg, or wearing round, could take the boat.
 fn onward(from: Waypoint, outlook: Outlook) -> List<Waypoint> {
-  wind = outlook.signs.guess(from.place)
-  var found: List<Waypoint> = [after_wearing(from, wind)]
+  (own, wind) = (outlook.boat, outlook.signs.guess(from.place))
+  var found: List<Waypoint> = [after_wearing(own, from, wind)]
   for angle in angles_off_wind {
-    found.push(after_leg(from, bearing(wind.from + angle), wind))
-    found.push(after_leg(from, bearing(wind.from - angle), wind))
+    found.push(after_leg(own, from, bearing(wind.from + angle), wind))
+    found.push(after_leg(own, from, bearing(wind.from - angle), wind))
   }
 
   homeward = from.place.bearing_to(bay.landing)
-  if turn(homeward, wind.from).abs() > 43.0 { found.push(after_leg(from, homeward, wind)) }
+  if turn(homeward, wind.from).abs() > 43.0 { found.push(after_leg(own, from, homeward, wind)) }
 
   // Boats tend to run behind their plans, so this allows for a little more of the ebb.
   tide = bay.tide(outlook.high_water, geometry.blend(outlook.minute, from.minute, 1.15) + 3.0)
   found.retain(to => bay.is_inside(to.place))
-  for edit to in found { to.minute += delay_in_shallows(from.place, to.place, tide) }
+  for edit to in found {
+    to.minute += delay_in_shallows(own, from.place, to.place, tide)
+  }
+
   found
 }
 
-fn after_leg(from: Waypoint, heading: Bearing, wind: Wind) -> Waypoint {
+fn after_leg(own: Boat, from: Waypoint, heading: Bearing, wind: Wind) -> Waypoint {
   angle = turn(heading, wind.from)
-  knots = max(0.1, sail.best_speed(angle.abs(), wind.knots) * sail.side_pull(from.side, angle))
+  knots = max(0.1, own.best_speed(angle.abs(), wind.knots) * sail.side_pull(from.side, angle))
   sailing = leg_length / (knots * boat.units_per_knot_minute)
   turning = turning_delay(turn(from.heading, wind.from), angle)
   Waypoint {
@@ -116,10 +119,10 @@ fn turning_delay(old_angle: F64, new_angle: F64) -> F64 {
   min(swept, 360.0 - swept) / 80.0 + (if crosses_wind { 2.0 } else { 0.0 })
 }
 
-fn after_wearing(from: Waypoint, wind: Wind) -> Waypoint {
+fn after_wearing(own: Boat, from: Waypoint, wind: Wind) -> Waypoint {
   bearing_away = turn(from.heading, wind.downwind())
   arc = toward(from.heading + bearing_away / 2.0) * (bearing_away.abs() / 6.5)
-  run = sail.best_speed(180.0, wind.knots) * boat.units_per_knot_minute
+  run = own.best_speed(180.0, wind.knots) * boat.units_per_knot_minute
     * clock.minutes(boat.swing_ticks)
   Waypoint {
     place: from.place + arc + toward(wind.downwind()) * run,
@@ -130,10 +133,10 @@ fn after_wearing(from: Waypoint, wind: Wind) -> Waypoint {
 }
 
 // Shallows are costly rather than forbidden, so that a boat that's aground can find its way off.
-fn delay_in_shallows(from: Vector, to: Vector, tide: F64) -> F64 {
+fn delay_in_shallows(own: Boat, from: Vector, to: Vector, tide: F64) -> F64 {
   var delay = 0.0
   for place in [(from + to) / 2.0, to] {
-    lacking = soundings.height_near(place) + bay.draft - tide
+    lacking = soundings.height_near(place) + own.draft() - tide
     if lacking > 0.0 { delay += 6.0 + 60.0 * lacking }
   }
 

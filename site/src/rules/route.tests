@@ -1,5 +1,6 @@
 import ./geometry { at }
 import ./signs { Sign }
+import ./weight { Baskets }
 
 fn outlook_at(
   place: Vector,
@@ -7,9 +8,10 @@ fn outlook_at(
   wind: Wind,
   minute: F64 = 0.0,
   plumes: List<Sign> = [],
+  baskets: Baskets = 4,
 ) -> Outlook {
   Outlook {
-    boat: Boat(place, heading, wind),
+    boat: Boat(place, heading, wind, baskets: baskets),
     signs: Signs { plumes, pennant: Sign { place, wind } },
     minute,
     high_water: 3.5,
@@ -22,7 +24,7 @@ test "a route crosses the bank beside Changuu at high water, and goes round it a
   late = plan(outlook_at(at(300.0, 760.0), 45.0, wind, minute: 150.0))
   expect early.any(point => bay.bed_height(point.place) > 1.0)
   expect late.size > early.size
-  expect late.all(point => bay.bed_height(point.place) + bay.draft <= bay.low_water)
+  expect late.all(point => bay.bed_height(point.place) + 0.7 <= bay.low_water)
 }
 
 test "with the market straight upwind, a route zigzags" {
@@ -47,4 +49,21 @@ test "a route leans toward the side where the smoke shows more wind" {
   route = plan(Outlook { ..outlook, high_water: 500.0 })
   middle = route[route.size / 2].place.x
   expect (middle - windy).abs() < (middle - calm).abs()
+}
+
+test "a skipper times a leg by the speed that its own load allows" {
+  (baskets, share) = each((2, 1.08), (6, 0.92))
+  wind = Wind { from: 90.0, knots: 9.0 }
+  route = plan(outlook_at(at(750.0, 480.0), 0.0, wind, baskets: baskets))
+
+  // With four baskets, a boat makes 6.24 knots across this wind.
+  expect route[0].heading == 0.0 and route[0].minute.is_near(36.0 / (6.24 * share * 2.35), 1e-9)
+}
+
+test "a skipper counts water as shallow only if it's too shallow for its own load" {
+  baskets = each(2..=6)
+  place = at(365.0, 660.0)
+  own = Boat(place, 0.0, Wind { from: 90.0, knots: 9.0 }, baskets: baskets)
+  tide = soundings.height_near(place) + 0.72
+  expect (delay_in_shallows(own, place, place, tide) > 0.0) == (baskets >= 5)
 }

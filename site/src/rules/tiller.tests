@@ -73,6 +73,14 @@ test "a rehearsed wear warns of the edge of the bay, if it would get that far" {
   expect steady().rehearse_wear(dhow, breeze, 50.0, 0.0).lacks_room == lacks_room
 }
 
+test "a rehearsed wear lacks room only if the water is too shallow for this load" {
+  baskets = each(2..=6)
+  dhow = Boat(at(700.0, 420.0), 70.0, breeze, baskets: baskets)
+
+  // This ebb has hardly begun, so the deep water stays at about 0.72 m.
+  expect steady().rehearse_wear(dhow, breeze, 0.72, -40.0).lacks_room == (baskets >= 5)
+}
+
 type Degrees = Int where 0 <= it < 360
 
 // The reefs after these are near the edge of the bay.
