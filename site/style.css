@@ -114,6 +114,7 @@ aside h2 { font-size: 1.15rem }
 .order small, .order s { color: var(--muted-foreground) }
 .order small { font-size: 0.72rem }
 .dot { display: inline-block; width: 0.65rem; height: 0.65rem; border-radius: 50% }
+.tally { flex: none; width: 1rem; height: 1rem; color: #12152e; font-size: 0.75rem; font-weight: 700; line-height: 1rem; text-align: center }
 .toasts { --toasts-inset: auto auto 1rem 1rem }
 
 .lessons { display: grid; gap: 0.8rem; margin: 1rem 0; padding: 0; list-style: none }

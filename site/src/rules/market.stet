@@ -12,10 +12,11 @@ pub table Fish | title: Str | swahili: Str {
 // Prices are in shillings. A basket that no cook wants goes for salting, at this one.
 pub const salting_price = 2000
 
-// An order is for one basket of one kind of fish.
-pub data Order { cook: Text, fish: Fish, price: Int, filled_by: Crew? = none }
+// An order is for one basket of one kind of fish. Once it's filled, `basket` is that one's position
+// in its boat's hold.
+pub data Order { cook: Text, fish: Fish, price: Int, filled_by: Crew? = none, basket: Size = 0 }
 
-// A boat's hold has one basket of each kind that's listed.
+// A boat's hold lists the fish in each of its baskets.
 pub data Arrival { crew: Crew, tick: Int, hold: List<Fish> }
 
 pub type Market { pub readonly orders: List<Order>, pub readonly arrivals: List<Arrival> = [] }
@@ -27,28 +28,31 @@ pub type Market { pub readonly orders: List<Order>, pub readonly arrivals: List<
   claim every later in 0..@orders.size {
     every earlier in 0..later { @orders[earlier].price >= @orders[later].price }
   }
-  // An order is only ever filled by a boat that has landed that fish.
+  // An order is only ever filled by a basket of that fish, which has been landed.
   claim every order in @orders {
-    order.filled_by is none
-      or any arrival in @arrivals { has_sold(arrival, order) and arrival.hold.has(order.fish) }
+    order.filled_by is none or any arrival in @arrivals {
+      has_sold(arrival, order) and arrival.hold.get(order.basket) == order.fish
+    }
   }
   // One basket never fills two orders.
   claim every later, order in @orders {
     every earlier in 0..later {
-      if order.filled_by is not none and @orders[earlier].fish == order.fish {
-        @orders[earlier].filled_by != order.filled_by
+      if order.filled_by is not none and @orders[earlier].filled_by == order.filled_by {
+        @orders[earlier].basket != order.basket
       }
     }
   }
-  // No boat is passed over. If it brought an order's fish, then it or an earlier boat has filled
-  // that order, unless its basket went to one that's further up the queue.
+  // No basket is passed over. If it has an order's fish, then its boat or an earlier one has filled
+  // that order, unless this basket went to one that's further up the queue.
   claim every n, arrival in @arrivals {
-    every i, order in @orders {
-      if arrival.hold.has(order.fish) {
-        (any m in 0..=n { has_sold(@arrivals[m], order) })
-          or (any j in 0..i {
-            @orders[j].fish == order.fish and has_sold(arrival, @orders[j])
-          })
+    every basket, fish in arrival.hold {
+      every i, order in @orders {
+        if order.fish == fish {
+          (any m in 0..=n { has_sold(@arrivals[m], order) })
+            or (any j in 0..i {
+              has_sold(arrival, @orders[j]) and @orders[j].basket == basket
+            })
+        }
       }
     }
   }
@@ -78,7 +82,7 @@ pub spec fn Market.follows_from(self, earlier: Market) -> Bool {
       @orders[i] == order
         or (@orders[i].filled_by is some(seller)
           and not earlier.has_landed(seller)
-          and order == Order { ..@orders[i], filled_by: none })
+          and order == Order { ..@orders[i], filled_by: none, basket: order.basket })
     }
 }
 
@@ -94,37 +98,25 @@ pub fn Market.land(edit self, arrival: Arrival) {
     if order.filled_by is not none { @orders[i] == order }
   }
 
-  // The boat fills an open order if it has that fish, and no open order for it is further up the
-  // queue. Every other order stays as it was.
-  claim if is_new {
-    every i, order in before {
-      if order.filled_by is none
-          and arrival.hold.has(order.fish)
-          and (every j in 0..i {
-            before[j].fish != order.fish or before[j].filled_by is not none
-          }) {
-        @orders[i] == Order { ..order, filled_by: arrival.crew }
-      } else {
-        @orders[i] == order
-      }
-    }
+  // Any other order that changes is filled by this boat. The type's claims say which those are.
+  claim every i, order in before {
+    @orders[i] == order
+      or @orders[i] == Order { ..order, filled_by: arrival.crew, basket: @orders[i].basket }
   }
 
   if @has_landed(arrival.crew) { return }
 
-  var after = List<Order>()
-  for i, order in @orders {
-    is_sold = arrival.hold.has(order.fish) and @next_order(order.fish) == i
-    after.push(if is_sold { Order { ..order, filled_by: arrival.crew } } else { order })
+  for basket, fish in arrival.hold {
+    next = next_order(@orders, fish) else continue
+    @orders[next] = Order { ..@orders[next], filled_by: arrival.crew, basket }
   }
 
-  @orders = after
   @arrivals.push(arrival)
 }
 
 // The position of the order that the next basket of this fish would fill.
-pub fn Market.next_order(self, fish: Fish) -> Size? {
-  @orders.find_where(order => order.fish == fish and order.filled_by is none)
+fn next_order(orders: [Order], fish: Fish) -> Size? {
+  orders.find_where(order => order.fish == fish and order.filled_by is none)
 }
 
 // What became of one basket. It has no cook if it went for salting.
@@ -132,8 +124,9 @@ pub data Sale { fish: Fish, cook: Text?, price: Int }
 
 pub fn Market.sales(self, crew: Crew) -> List<Sale> {
   arrival = @arrivals.first_where(landed => landed.crew == crew) else return []
-  arrival.hold.map(fish => {
-    match @orders.first_where(order => order.fish == fish and order.filled_by == crew) {
+  List.filled_by(arrival.hold.size, basket => {
+    fish = arrival.hold[basket]
+    match @orders.first_where(order => order.filled_by == crew and order.basket == basket) {
       some(order) => Sale { fish, cook: order.cook, price: order.price }
       none => Sale { fish, cook: none, price: salting_price }
     }

@@ -47,7 +47,7 @@ pub view Closing() {
 
 view Receipt() {
   <ul class="receipt">
-    for sale in game.tonight.market.sales(player) key sale.fish {
+    for i, sale in game.tonight.market.sales(player) key i {
       <li>
         <span>
           "{sale.fish.title} "

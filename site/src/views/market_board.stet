@@ -8,7 +8,7 @@ pub view MarketBoard() {
   <section class="board" aria-label="Orders">
     <h2>"Orders at Forodhani"</h2>
     <p class="hint">
-      "Shillings a basket, to the first boat that lands one. Dots show who has it. Buying ends at {clock.time_of_day(clock.closing_tick)}."
+      "Shillings a basket, to the first boat that lands one. Dots show how many each boat has. Buying ends at {clock.time_of_day(clock.closing_tick)}."
     </p>
     <ul>
       for fish in Fish.all { <FishOrders fish={fish}/> }
@@ -26,12 +26,27 @@ view FishOrders(fish: Fish) {
       <i>
         if @carriers.has(player) { "{fish.swahili}" } else { "not in your hold" }
       </i>
-      for carrier in @carriers { <Dot sailors={carrier}/> }
+      for carrier in @carriers { <Tally sailors={carrier} fish={fish}/> }
     </p>
     <div class="orders">
       for i, order in @orders key i { <Ticket order={order}/> }
     </div>
   </li>
+}
+
+view Tally(sailors: Crew, fish: Fish) {
+  live baskets = game.tonight.entrant(sailors).hold.count(held => held == fish)
+  live words = "{sailors.title}: {@baskets.with_noun("basket", "baskets")}"
+
+  <span
+    class="dot tally"
+    role="img"
+    aria-label={@words}
+    title={@words}
+    style.background-color={sailors.color}
+  >
+    {@baskets}
+  </span>
 }
 
 view Ticket(order: Order) {

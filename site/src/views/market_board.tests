@@ -8,6 +8,7 @@ test "the first rival home takes the best order for each fish that it carries" {
   tab = under_way()
   expect tab.count(css(".order")) == 12 and tab.count(css(".order s")) == 0
   expect text_of(tab, ".lacking b") == "Lobster"
+  expect text_of(tab, ".fish-lobster .tally") == "1|1|1"
   expect becomes_true(120s, () => tab.count(css(".order s")) > 0)
 
   // Bahati has everything but octopus.
