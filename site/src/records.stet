@@ -1,8 +1,7 @@
 // The player's quickest landing on each evening, which the browser keeps.
 import json { Json }
 import storage
-
-pub type EveningNumber = Int where 1 <= it <= 999_999, "Choose an evening from 1 to 999,999."
+import ./rules/evening { EveningNumber, after }
 
 pub data Landing { evening: EveningNumber, tick: Size, takings: Size }
 pub Landing is Json
@@ -23,19 +22,17 @@ fn Records.add(edit self, landing: Landing) {
 
 pub fn note(landing: Landing) { @saved.change(it => it.add(landing)) }
 
-pub fn best_on(evening: Int) -> Landing? {
-  @saved.value.landings.first_where(landing => landing.evening == evening)
+pub fn best_on(number: Int) -> Landing? {
+  @saved.value.landings.first_where(landing => landing.evening == number)
 }
-
-pub fn after(evening: Int) -> EveningNumber { EveningNumber.of(evening + 1) else 1 }
 
 // This is the evening to offer to someone who comes back.
 pub fn next_evening() -> EveningNumber { after(@saved.value.landings.last()?.evening else 0) }
 
 test "only the quickest landing on each evening is kept" {
   var kept = Records {}
-  for (evening, tick) in [(1, 5000), (2, 6000), (1, 4000), (1, 4500)] {
-    kept.add(Landing { evening, tick, takings: 0 })
+  for (number, tick) in [(1, 5000), (2, 6000), (1, 4000), (1, 4500)] {
+    kept.add(Landing { evening: number, tick, takings: 0 })
   }
 
   expect kept.landings.map(landing => "{landing.evening}: {landing.tick}") == ["2: 6000", "1: 4000"]

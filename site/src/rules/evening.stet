@@ -8,6 +8,10 @@ import ./grills { Grill }
 import ./market { Fish, Order }
 import ./weather { Weather }
 
+pub type EveningNumber = Int where 1 <= it <= 999_999, "Choose an evening from 1 to 999,999."
+
+pub fn after(number: Int) -> EveningNumber { EveningNumber.of(number + 1) else 1 }
+
 pub data Entry { crew: Crew, start: Vector, hold: List<Fish> }
 
 pub data Evening {
@@ -29,6 +33,14 @@ pub fn Evening.new(number: Int) -> Evening {
     orders: place_orders(lit, edit rng),
     grills: lit,
     entries: enter_boats(edit rng),
+  }
+}
+
+// The same evening with other loads, one for each crew.
+pub fn Evening.loaded(self, holds: [List<Fish>]) -> Evening {
+  Evening {
+    ..self,
+    entries: @entries.map(entry => Entry { ..entry, hold: holds[Int(entry.crew)] }),
   }
 }
 

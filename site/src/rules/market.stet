@@ -1,4 +1,5 @@
 // The night market, where each order goes to the first boat that lands its fish.
+import json { Json }
 import ./crew { Crew }
 
 pub table Fish | title: Str | swahili: Str {
@@ -8,6 +9,8 @@ pub table Fish | title: Str | swahili: Str {
   octopus      | "Octopus"  | "pweza"
   snapper      | "Snapper"  | "changu"
 }
+
+pub Fish is Json
 
 // Prices are in shillings. A basket that no cook wants goes for salting, at this one.
 pub const salting_price = 2000

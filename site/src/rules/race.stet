@@ -198,6 +198,14 @@ pub fn Race.give_up(edit self) {
   if not @market.has_landed(player) { @entrants[Int(player)].has_given_up = true }
 }
 
+// Sails the rest of the race at once, without the player.
+pub fn Race.play_out(edit self) {
+  claim @is_over() and @market.has_landed(player) == old @market.has_landed(player)
+
+  @give_up()
+  while not @is_over() { @advance(copy @entrant(player).helm) }
+}
+
 pub fn Race.advance(edit self, players_helm: Helm) {
   spec before = old self
 

@@ -2,9 +2,9 @@
 import fields
 import extra/data_table { column }
 import ../game
-import ../records
 import ../rules/clock
 import ../rules/crew { Crew, player }
+import ../rules/evening
 import ../rules/standings { Standing }
 import ./chart_view { Chart }
 import ./market_board { Dot }
@@ -33,7 +33,7 @@ pub view Closing() {
       if own.rank is not none { <Receipt/> }
       <Best number={number}/>
       <div class="row">
-        <button class="primary" on.click={game.prepare(records.after(number))}>
+        <button class="primary" on.click={game.prepare(evening.after(number))}>
           "Next evening"
         </button>
         <button on.click={game.prepare(number)}>"Sail it again"</button>

@@ -5,11 +5,11 @@ import ../picture/backdrop { Backdrop }
 import ../picture/camera
 import ../picture/paint
 import ../picture/scene
-import ../records { EveningNumber }
+import ../records
 import ../rules/bay
 import ../rules/clock
 import ../rules/crew { player }
-import ../rules/evening { Evening }
+import ../rules/evening { Evening, EveningNumber }
 import ../rules/geometry { at }
 import ../rules/race { Race }
 import ../rules/boat { Helm }
