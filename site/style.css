@@ -21,7 +21,7 @@ body { margin: 0; background: #12152e }
 main { color: var(--foreground); background: var(--background) }
 
 /* This leaves out the notice that a save failed, which has its own colors. */
-:where(aside, .stage, .row, .closing, .toasts) button:not(.primary, .ghost, .plain, th *) { background: var(--muted) }
+:where(.title, aside, .stage, .row, .closing, .toasts) button:not(.primary, .ghost, .plain, th *) { background: var(--muted) }
 h1, h2, h3, p, dl, dd { margin: 0 }
 
 /* The first screen. */
@@ -29,8 +29,11 @@ h1, h2, h3, p, dl, dd { margin: 0 }
 .title section { display: grid; align-content: center; gap: 0.7rem; padding: 1.2rem 2.2rem }
 .title h1 { color: #ffc94d; font-size: clamp(2rem, 6vmin, 2.9rem); line-height: 1.05 }
 .poster { position: absolute; width: 100%; height: 100% }
-.chooser { display: grid; grid-template-columns: 6rem 1fr; align-items: end; gap: 0.6rem; margin-top: 0.4rem }
+.chooser { display: grid; grid-template-columns: 5.4rem 1fr 1fr; align-items: end; gap: 0.5rem; margin-top: 0.4rem }
 .chooser :is(input, button) { align-self: end; width: 100%; height: 2.8rem; font-size: 1.1rem }
+.chooser button { padding-inline: 0; font-size: min(1.1rem, 4.4vmin) }
+.kept { display: grid; gap: 0.4rem }
+.kept button { height: 2.8rem; font-size: 1.1rem }
 .chooser input { background: var(--card) }
 .refusal { color: #ffa79c; font-size: 0.8rem }
 
@@ -94,7 +97,8 @@ aside h2 { font-size: 1.15rem }
 .board ul { display: grid; gap: 0.6rem; margin: 0.7rem 0 0; padding: 0; list-style: none }
 .board li { margin: 0 }
 .board li > p { display: flex; align-items: center; gap: 0.3rem; margin-bottom: 0.2rem }
-.board i { margin-right: auto; color: var(--muted-foreground); font-size: 0.8rem }
+.board .name { display: flex; align-items: baseline; gap: 0 0.3rem; margin-right: auto }
+.board i { color: var(--muted-foreground); font-size: 0.8rem }
 .lacking .order { background: none; color: var(--muted-foreground) }
 .orders { display: grid; grid-auto-flow: column; grid-auto-columns: minmax(0, 1fr); gap: 0.25rem }
 .order {
@@ -125,6 +129,24 @@ aside h2 { font-size: 1.15rem }
 @media (max-height: 37.5rem) {
   dialog .lessons { gap: 0.4rem; margin: 0.6rem 0; font-size: 0.8rem }
 }
+
+/* Loading. The cost, any refusal and the way out stay in view while the orders scroll. */
+.quay { grid-template-columns: minmax(0, 1fr) min(26rem, max(19.5rem, 45vw)) }
+.quay aside { gap: 0.6rem; padding-bottom: 0 }
+.quay h1 { outline: none }
+.quay .board ul { gap: 0.4rem; margin-top: 0.3rem }
+.quay .name { flex-direction: column; line-height: 1.15 }
+.quay footer { position: sticky; bottom: 0; display: grid; grid-template-columns: 1fr auto; align-items: center; gap: 0.1rem 0.6rem; margin-top: auto; padding: 0.4rem 0 0.6rem; border-top: 1px solid var(--border); background: var(--background) }
+.quay .instruments { display: flex; justify-content: space-between }
+.quay .refusal { grid-column: 1 / -1; min-height: 1lh }
+.purses { display: grid; gap: 0.15rem; margin: 0; padding: 0.5rem 0.6rem; border-radius: 0.8rem; background: var(--card); font-size: 0.875rem; list-style: none }
+.purses li { display: grid; grid-template-columns: 4rem 3.6rem 1fr; align-items: baseline; gap: 0.4rem; margin: 0 }
+.purses b { text-align: right; font-variant-numeric: tabular-nums }
+.purses i { color: var(--muted-foreground); font-size: 0.8rem; line-height: 1.2 }
+.stepper { display: flex; align-items: center; margin-left: 0.3rem }
+.stepper output { width: 1.5rem; font-weight: 600; text-align: center }
+.stepper button { scroll-margin-bottom: 9rem }
+.lacking .stepper { opacity: 0.5 }
 
 /* The closing chart. */
 .closing {
@@ -158,6 +180,8 @@ aside h2 { font-size: 1.15rem }
   .title { grid-template: 46dvh auto / minmax(0, 1fr) }
   .title section { padding: 1.2rem }
   .voyage { grid-template: minmax(16rem, calc(100dvh - 16rem)) auto / minmax(0, 1fr); height: auto }
+  .quay { grid-template-rows: min(67vw, 40dvh) auto }
+  .quay aside { overflow: visible }
   .callout { font-size: 0.9rem }
 }
 

@@ -1,14 +1,17 @@
 // Fish for the Evening Grills: race a dhow home to a Zanzibar night market.
 import icons { Icon }
+import widgets/dialog
 import widgets/toasts
 import ./game
 import ./keys
 import ./rules/clock
+import ./rules/crew { player }
 import ./sound
 import ./views/bay_view { Bay }
 import ./views/closing { Closing }
 import ./views/helm_panel { HelmPanel }
 import ./views/help { Paused }
+import ./views/quay { Quay }
 import ./views/market_board { MarketBoard }
 import ./views/title { Title }
 
@@ -16,10 +19,12 @@ view Page() {
   <main class="dark" on.keydown={keys.press(event)} on.keyup={keys.release(event)}>
     match game.phase {
       :title => <Title/>
+      :loading => if game.this_week is some(week) { <Quay week={week}/> }
       :over => <Closing/>
       else => <Voyage/>
     }
     <toasts.ToastList/>
+    <dialog.ConfirmDialog/>
   </main>
 }
 
@@ -32,7 +37,7 @@ view Voyage() {
     <aside>
       <Heading/>
       <HelmPanel/>
-      <MarketBoard/>
+      <MarketBoard kinds={game.tonight.entrant(player).hold}/>
     </aside>
     if game.phase == :paused { <Paused/> }
   </div>

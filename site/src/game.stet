@@ -1,23 +1,30 @@
 // The page's state: the race that's on, and what the player is doing about it.
+import page
 import widgets/toasts
 import ./records { Landing }
 import ./rules/advice
 import ./rules/boat { Helm }
 import ./rules/clock
 import ./rules/crew { player }
-import ./rules/evening { Evening }
+import ./rules/evening { Evening, EveningNumber }
 import ./rules/geometry { Vector }
-import ./rules/market { Arrival }
+import ./rules/loading
+import ./rules/market { Arrival, Fish }
 import ./rules/race { Race }
 import ./rules/tiller { Key, Tiller }
+import ./rules/week { Week }
+import ./saved_week
 import ./sound
 
 // Once the player has landed or given up, the rest of the race is hurried along.
-pub type Phase = title | ready | sailing | paused | hurrying | over
+pub type Phase = title | loading | ready | sailing | paused | hurrying | over
 
 pub var phase = Phase.title
 pub var tonight = Race(Evening(1))
 pub var hands = Tiller(@tonight.entrant(player).helm)
+
+// The week as this tab last saved it, or none on a single evening.
+pub var this_week: Week? = none
 
 pub live dhow = @tonight.entrant(player).boat
 pub live breeze = @tonight.signs(@dhow).pennant.wind
@@ -25,9 +32,39 @@ pub live mate = advice.for_boat(@dhow, @breeze, @tonight.tide())
 pub live is_sailing = @phase == :sailing
 
 pub fn prepare(number: Int) {
-  @tonight = Race(Evening(number))
-  @hands = Tiller(@tonight.entrant(player).helm)
+  @this_week = none
+  line_up(Race(Evening(number)))
   @phase = :ready
+}
+
+fn line_up(take start: Race) {
+  @tonight = start
+  @hands = Tiller(@tonight.entrant(player).helm)
+}
+
+pub fn start_week(first: EveningNumber, in_place_of: Week?) {
+  if keep(in_place_of, Week(page.uuid(), first)) { begin_loading() }
+}
+
+pub fn continue_week(seen: Week) {
+  if keep(copy seen, seen) { begin_loading() }
+}
+
+fn keep(seen: Week?, next: Week) -> Bool {
+  if not saved_week.swap(seen, next) { return false }
+
+  @this_week = next
+  true
+}
+
+fn begin_loading() {
+  load([])
+  @phase = :loading
+}
+
+// The boats are lined up afresh for each choice, so that the picture is true for that load.
+pub fn load(baskets: [Fish]) {
+  if @this_week is some(current) { line_up(current.race_with(loading.in_board_order(baskets))) }
 }
 
 pub fn go_ashore() { @phase = :title }

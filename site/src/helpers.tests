@@ -3,11 +3,16 @@ import test_tabs { BrowserTab, css, open_blank_tab, role, wait }
 pub fn the_bay() -> Text { role(:img, "The bay") }
 
 // In this window, a pixel of the canvas is exactly one unit of the bay.
-pub fn at_the_start() -> BrowserTab {
+pub fn another_tab() -> BrowserTab {
   tab = open_blank_tab()
   tab.resize(1812, 1000)
   tab.visit("/")
   tab.set_frame_rate(4)
+  tab
+}
+
+pub fn at_the_start() -> BrowserTab {
+  tab = another_tab()
   tab.click("Put to sea")
   tab
 }
@@ -53,4 +58,16 @@ pub fn sail_home(tab: BrowserTab) {
   sail_nearly_home(tab)
   sail_for(tab, 750.0, 340.0, 43)
   wait(4s)
+}
+
+// The first loading of a week.
+pub fn at_the_quay(first: Int = 1) -> BrowserTab {
+  tab = another_tab()
+  tab.type("Evening", "{first}")
+  tab.click("Sail a week")
+  tab
+}
+
+pub fn load(tab: BrowserTab, baskets: Str) {
+  for fish in baskets.words() { tab.click("More {fish}") }
 }

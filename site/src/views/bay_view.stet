@@ -18,7 +18,7 @@ var shows_whole_bay = false
 
 // Even a small screen shows the whole bay at first, so that the player can see where to go.
 fn lens(size: Vector) -> Camera {
-  if @shows_whole_bay or game.phase == :ready { return camera.whole_bay(size) }
+  if @shows_whole_bay or game.phase is :loading | :ready { return camera.whole_bay(size) }
 
   camera.following(size, game.dhow.place)
 }
@@ -88,7 +88,7 @@ pub view Bay() {
     on.pointercancel={@pointer = none}
     on.mount={await animate(element)}
   ></canvas>
-  if @is_cramped and game.phase != :ready {
+  if @is_cramped and game.phase is not :loading | :ready {
     <button
       class="icon zoom"
       aria-label="Show the whole bay"

@@ -4,7 +4,7 @@ import widgets/dialog
 import ../game
 import ../keys
 
-pub view Lessons() {
+pub view Lessons(has_week: Bool = false) {
   <ul class="lessons">
     <li>
       <Icon name={icons.sailboat}/>
@@ -40,6 +40,15 @@ pub view Lessons() {
       <Icon name={icons.anchor}/>
       <p><b>"Mind the ebb."</b>" Pale water is a shortcut until the white surf reaches it."</p>
     </li>
+    if has_week {
+      <li>
+        <Icon name={icons.coins}/>
+        <p>
+          <b>"A week"</b>
+          " is five evenings on one purse, with no second tries. Buy two to six baskets for each. More can earn more, but make you slower and deeper."
+        </p>
+      </li>
+    }
   </ul>
 }
 

@@ -1,32 +1,38 @@
 // The cooks' orders, and who has filled them so far.
 import ../game
 import ../rules/clock
-import ../rules/crew { Crew, player }
+import ../rules/crew { Crew }
 import ../rules/market { Fish, Order }
 
-pub view MarketBoard() {
+// `kinds` are the fish that the player has, or could load. `controls` go beside each fish's name.
+pub view MarketBoard(kinds: List<Fish>, controls: view(Fish) = view(_) {}) {
   <section class="board" aria-label="Orders">
     <h2>"Orders at Forodhani"</h2>
     <p class="hint">
       "Shillings a basket, to the first boat that lands one. Dots show how many each boat has. Buying ends at {clock.time_of_day(clock.closing_tick)}."
     </p>
     <ul>
-      for fish in Fish.all { <FishOrders fish={fish}/> }
+      for fish in Fish.all {
+        <FishOrders fish={fish} is_carried={kinds.has(fish)}>controls(fish)</FishOrders>
+      }
     </ul>
   </section>
 }
 
-view FishOrders(fish: Fish) {
+view FishOrders(fish: Fish, is_carried: Bool, children: view()) {
   live carriers = Crew.all.filter(each_crew => game.tonight.entrant(each_crew).hold.has(fish))
   live orders = game.tonight.market.orders.filter(order => order.fish == fish)
 
-  <li class="fish-{fish.name}" class.lacking={not @carriers.has(player)}>
+  <li class="fish-{fish.name}" class.lacking={not is_carried}>
     <p>
-      <b>{fish.title}</b>
-      <i>
-        if @carriers.has(player) { "{fish.swahili}" } else { "not in your hold" }
-      </i>
+      <span class="name">
+        <b>{fish.title}</b>
+        <i>
+          if is_carried { "{fish.swahili}" } else { "not in your hold" }
+        </i>
+      </span>
       for carrier in @carriers { <Tally sailors={carrier} fish={fish}/> }
+      children()
     </p>
     <div class="orders">
       for i, order in @orders key i { <Ticket order={order}/> }

@@ -1,5 +1,6 @@
 // The first screen: a picture of a race at dusk, how to sail, and which evening to sail on.
 import browser
+import widgets/dialog
 import ../game
 import ../picture/backdrop { Backdrop }
 import ../picture/camera
@@ -13,6 +14,8 @@ import ../rules/evening { Evening, EveningNumber }
 import ../rules/geometry { at }
 import ../rules/race { Race }
 import ../rules/boat { Helm }
+import ../rules/week { Week, days }
+import ../saved_week
 import ./help { Lessons }
 
 // The picture is of a real race, stopped just as the wind is turning.
@@ -55,7 +58,8 @@ pub view Title() {
         "Dusk off Zanzibar. The sea breeze is dying, the tide is running out, and three other dhows want the night market's best orders."
       </p>
       <EveningChooser/>
-      <Lessons/>
+      if saved_week.latest is some(kept) { <KeptWeek kept={kept}/> }
+      <Lessons has_week={true}/>
     </section>
   </div>
 }
@@ -74,12 +78,48 @@ view EveningChooser() {
       />
     </label>
     <button class="primary" autofocus disabled={@chosen is none}>"Put to sea"</button>
+    <button
+      type="button"
+      disabled={@chosen is none}
+      on.click={if @chosen is some(number) { start_week(number) }}
+    >
+      "Sail a week"
+    </button>
   </form>
   if @chosen is some(number) {
     <Best number={number}/>
   } else {
     <p class="refusal" id="best" role="alert">"Choose an evening from 1 to 999,999."</p>
   }
+}
+
+action start_week(first: EveningNumber) {
+  skip if running
+
+  kept = copy saved_week.latest
+  if kept is not none {
+    is_sure = await dialog.confirm(
+      "Start another week?",
+      detail: "This browser keeps one week, so the one that it has now will be lost.",
+      accept: "Start another",
+      decline: "Keep it",
+      is_destructive: true,
+    )
+    if not is_sure { return }
+  }
+
+  game.start_week(first, kept)
+}
+
+view KeptWeek(kept: Week) {
+  day = kept.results.size
+
+  <div class="kept">
+    <button on.click={game.continue_week(kept)}>"Continue the week"</button>
+    <p class="hint" id="kept">
+      "Evening {kept.number_on(day)} is next, day {day + 1} of {days}. Your purse has {kept.purse(player).with_commas()} shillings."
+    </p>
+  </div>
 }
 
 pub view Best(number: Int) {

@@ -1,5 +1,5 @@
 import test_tabs { css, open_blank_tab, open_tab }
-import ../helpers { text_of }
+import ../helpers { at_the_quay, text_of }
 
 with test_tabs
 
@@ -8,7 +8,7 @@ test "any evening can be chosen by its number, but not by anything else" {
   for mistake in ["", "0", "soon", "abc", "1000000"] {
     tab.type("Evening", mistake)
     tab.press("enter")
-    expect tab.is_disabled("Put to sea")
+    expect tab.is_disabled("Put to sea") and tab.is_disabled("Sail a week")
     expect text_of(tab, "[role=alert]") == "Choose an evening from 1 to 999,999."
   }
 
@@ -28,8 +28,24 @@ test "someone who comes back is offered the next evening, and can see their best
   expect text_of(tab, "#best") == "Your best on this evening: home at 18:45, for 96,000 shillings."
 }
 
-test "the lessons say what a marker is" {
-  expect open_tab("/").has_text(css(".lessons"), "A marker at the edge stands in for smoke")
+test "starting another week asks first" {
+  tab = at_the_quay(first: 40)
+  tab.click("Menu")
+  tab.type("Evening", "7")
+  tab.click("Sail a week")
+  tab.click("Keep it")
+  expect text_of(tab, "#kept").starts_with("Evening 40 is next")
+  tab.click("Sail a week")
+  tab.click("Start another")
+  expect text_of(tab, "h1") == "Evening 7"
+  tab.reload()
+  expect text_of(tab, "#kept").starts_with("Evening 7 is next")
+}
+
+test "the lessons say what a marker is, and what a week is" {
+  tab = open_tab("/")
+  expect tab.has_text(css(".lessons"), "A marker at the edge stands in for smoke")
+  expect tab.has_text(css(".lessons"), "A week is five evenings on one purse")
 }
 
 test "the first screen fits a phone" {

@@ -1,0 +1,116 @@
+// Loading for an evening of a week: the bay at 17:30, the purses, the orders and the choice.
+import browser
+import icons { Icon }
+import ../game
+import ../rules/clock
+import ../rules/crew { Crew, player }
+import ../rules/loading
+import ../rules/market { Fish }
+import ../rules/week { Week, days }
+import ../rules/weight
+import ./bay_view { Bay }
+import ./market_board { Dot, MarketBoard }
+
+live hold = game.tonight.entrant(player).hold
+
+pub view Quay(week: Week) {
+  var refused = ""
+
+  fn add(fish: Fish) {
+    wanted = @hold + [fish]
+    if week.refusal(wanted) is some(why) and why != :too_few {
+      @refused = why.words(week.purse(player))
+      return
+    }
+
+    @refused = ""
+    game.load(wanted)
+  }
+
+  fn remove(fish: Fish) {
+    position = @hold.find(fish) else {
+      @refused = "You have no {fish.name} to take off."
+      return
+    }
+
+    @refused = ""
+    game.load(@hold[..position] + @hold[position + 1..])
+  }
+
+  <div class="voyage quay" on.mount={window.scroll_to(0, 0)}>
+    <div class="stage"><Bay/></div>
+    <aside>
+      <header>
+        <div>
+          <h1 tabindex="-1" autofocus>"Evening {game.tonight.evening.number}"</h1>
+          <p class="hint" id="day">"Day {week.results.size + 1} of {days}. Choose your load."</p>
+        </div>
+        <p role="timer" aria-label="Time of day">{clock.time_of_day(game.tonight.tick)}</p>
+        <button on.click={game.go_ashore()}>"Menu"</button>
+      </header>
+      <Purses week={week}/>
+      <MarketBoard kinds={week.kinds(player)}>
+        view controls(fish) {
+          <span class="stepper">
+            <button class="icon" aria-label="Less {fish.name}" on.click={remove(fish)}>
+              <Icon name={icons.minus}/>
+            </button>
+            <output aria-label="Baskets of {fish.name}">{@hold.count(held => held == fish)}</output>
+            <button class="icon" aria-label="More {fish.name}" on.click={add(fish)}>
+              <Icon name={icons.plus}/>
+            </button>
+          </span>
+        }
+      </MarketBoard>
+      <footer>
+        <Reckoning purse={week.purse(player)}/>
+        <p class="refusal" role="alert">{@refused}</p>
+      </footer>
+    </aside>
+  </div>
+}
+
+view Purses(week: Week) {
+  <ul class="purses" aria-label="Purses and loads">
+    for sailors in Crew.all {
+      <li>
+        <span><Dot sailors={sailors}/>" {sailors.title}"</span>
+        <b>{week.purse(sailors).with_commas()}</b>
+        <i>
+          if sailors == player {
+            "your purse"
+          } else {
+            "{listed(game.tonight.entrant(sailors).hold)}"
+          }
+        </i>
+      </li>
+    }
+  </ul>
+}
+
+fn listed(baskets: [Fish]) -> Text {
+  Fish.all
+    .filter(fish => baskets.has(fish))
+    .map(fish => "{baskets.count(held => held == fish)} {fish.name}")
+    .join(", ")
+}
+
+view Reckoning(purse: Size) {
+  live percent = (100.0 * weight.pace(game.dhow.baskets)).round().to_int_clamped(0, 200) - 100
+
+  <dl class="instruments" aria-live="polite" aria-atomic="true">
+    <div><dt>"Baskets"</dt><dd id="baskets">{@hold.size}</dd></div>
+    <div><dt>"Cost"</dt><dd id="cost">{loading.cost(purse, @hold.size).with_commas()}</dd></div>
+    <div>
+      <dt>"Speed"</dt>
+      <dd id="pace">
+        if @percent == 0 {
+          "As usual"
+        } else {
+          "{@percent.abs()}% {if @percent > 0 { "faster" } else { "slower" }}"
+        }
+      </dd>
+    </div>
+    <div><dt>"Needs depth"</dt><dd id="draft">"{game.dhow.draft().to_fixed(2)} m"</dd></div>
+  </dl>
+}
