@@ -1,4 +1,5 @@
 // Fish for the Evening Grills: race a dhow home to a Zanzibar night market.
+import browser
 import icons { Icon }
 import widgets/dialog
 import widgets/toasts
@@ -29,7 +30,7 @@ view Page() {
 }
 
 view Voyage() {
-  <div class="voyage">
+  <div class="voyage" on.mount={window.scroll_to(0, 0)}>
     <div class="stage">
       <Bay/>
       <Callout/>

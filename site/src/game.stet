@@ -43,11 +43,13 @@ fn line_up(take start: Race) {
 }
 
 pub fn start_week(first: EveningNumber, in_place_of: Week?) {
-  if keep(in_place_of, Week(page.uuid(), first)) { begin_loading() }
+  if keep(in_place_of, Week(page.uuid(), first)) { go_on() }
 }
 
 pub fn continue_week(seen: Week) {
-  if keep(copy seen, seen) { begin_loading() }
+  var next = seen
+  next.abandon()
+  if keep(copy seen, next) { go_on() }
 }
 
 fn keep(seen: Week?, next: Week) -> Bool {
@@ -57,14 +59,32 @@ fn keep(seen: Week?, next: Week) -> Bool {
   true
 }
 
-fn begin_loading() {
-  load([])
+pub fn go_on() {
+  set_load([])
   @phase = :loading
 }
 
 // The boats are lined up afresh for each choice, so that the picture is true for that load.
-pub fn load(baskets: [Fish]) {
+pub fn set_load(baskets: [Fish]) {
   if @this_week is some(current) { line_up(current.race_with(loading.in_board_order(baskets))) }
+}
+
+pub fn cast_off() {
+  var next = copy @this_week else return
+  next.cast_off(@tonight.entrant(player).hold)
+  if keep(copy @this_week, next) { sail_on() }
+}
+
+// The result is saved as soon as the player's own is known, so that a reload can't change it. The
+// rivals take no notice of the player's boat, so those that are then watched come in just the same.
+fn settle() {
+  current = @this_week else return
+  if current.at_sea is none { return }
+
+  var next = copy current, rest = copy @tonight
+  rest.play_out()
+  next.settle(rest)
+  _ = keep(copy @this_week, next)
 }
 
 pub fn go_ashore() { @phase = :title }
@@ -78,6 +98,7 @@ pub fn pause() {
 pub fn give_up() {
   @tonight.give_up()
   @phase = :hurrying
+  settle()
 }
 
 pub fn hold(key: Key) { @hands.hold(key) }
@@ -103,12 +124,16 @@ fn advance() {
   }
 
   if @tonight.is_over() { @phase = :over }
+  if not @is_sailing { settle() }
 }
 
 fn welcome(arrival: Arrival) {
   takings = @tonight.market.takings(arrival.crew)
   if arrival.crew == player {
-    records.note(Landing { evening: @tonight.evening.number, tick: arrival.tick, takings })
+    if @this_week is none {
+      records.note(Landing { evening: @tonight.evening.number, tick: arrival.tick, takings })
+    }
+
     sound.player_landed()
     @phase = :hurrying
   } else if @is_sailing {

@@ -25,6 +25,10 @@ pub fn under_way() -> BrowserTab {
 
 pub fn text_of(tab: BrowserTab, selector: Str) -> Text { tab.texts(css(selector)).join("|") }
 
+pub fn column_of(tab: BrowserTab, number: Int) -> Text {
+  text_of(tab, "tbody tr > :nth-child({number})")
+}
+
 // The number on an instrument, without its unit.
 pub fn reading(tab: BrowserTab, id: Str) -> F64 {
   shown = text_of(tab, "#{id}").replace("°", " ")

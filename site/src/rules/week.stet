@@ -52,6 +52,11 @@ pub fn Week.purse(self, sailors: Crew) -> Size {
   balance(@results, @at_sea, sailors)
 }
 
+// What a boat paid on the latest evening that has a result.
+pub fn Week.last_paid(self, sailors: Crew) -> Size {
+  @results[@results.size - 1][Int(sailors)].paid
+}
+
 pub fn Week.is_over(self) -> Bool { @results.size == days }
 
 // The days are counted from 0.

@@ -6,6 +6,7 @@ import ../rules/clock
 import ../rules/crew { Crew, player }
 import ../rules/evening
 import ../rules/standings { Standing }
+import ../rules/week { Week, days }
 import ./chart_view { Chart }
 import ./market_board { Dot }
 import ./title { Best }
@@ -26,17 +27,30 @@ pub view Closing() {
 
   <div class="closing">
     <section class="verdict" aria-label="Your evening">
-      <p class="hint">"Evening {number}"</p>
+      <p class="hint">
+        "Evening {number}"
+        if game.this_week is some(current) { ", day {current.results.size} of {days}" }
+      </p>
       // The focus goes here, so that a late press of Space doesn't skip the chart.
       <h1 tabindex="-1" autofocus>{headline(own.rank else 0)}</h1>
       <p id="margin">{standings.margin(@rows, own)}</p>
       if own.rank is not none { <Receipt/> }
-      <Best number={number}/>
+      if game.this_week is some(current) {
+        <p id="purse">
+          "Your load cost {current.last_paid(player).with_commas()}, and your purse now has {current.purse(player).with_commas()}."
+        </p>
+      } else {
+        <Best number={number}/>
+      }
       <div class="row">
-        <button class="primary" on.click={game.prepare(evening.after(number))}>
-          "Next evening"
-        </button>
-        <button on.click={game.prepare(number)}>"Sail it again"</button>
+        if game.this_week is not none {
+          <button class="primary" on.click={game.go_on()}>"Next evening"</button>
+        } else {
+          <button class="primary" on.click={game.prepare(evening.after(number))}>
+            "Next evening"
+          </button>
+          <button on.click={game.prepare(number)}>"Sail it again"</button>
+        }
         <button on.click={game.go_ashore()}>"Menu"</button>
       </div>
     </section>
@@ -64,10 +78,20 @@ view Receipt() {
   </ul>
 }
 
-data Line { boat: Crew, landed: Text, miles: Text, wears: Int, aground: Text, takings: Text }
+data Line {
+  boat: Crew,
+  landed: Text,
+  miles: Text,
+  wears: Int,
+  aground: Text,
+  takings: Text,
+  cost: Text,
+  purse: Text,
+}
+
 Line is fields.Fields
 
-fn line_for(row: Standing) -> Line {
+fn line_for(row: Standing, current: Week?) -> Line {
   Line {
     boat: row.crew,
     landed: row.landed_at.map(clock.time_of_day) else "At sea",
@@ -75,6 +99,8 @@ fn line_for(row: Standing) -> Line {
     wears: row.wears,
     aground: if row.minutes_aground == 0 { "–" } else { "{row.minutes_aground} min" },
     takings: row.takings.with_commas(),
+    cost: current?.last_paid(row.crew).with_commas() else "",
+    purse: current?.purse(row.crew).with_commas() else "",
   }
 }
 
@@ -86,8 +112,14 @@ view Standings(rows: List<Standing>) {
     column("wears", "Wears", sortable: false, numeric: true),
     column("aground", "Aground", sortable: false, numeric: true),
     column("takings", "Shillings", sortable: false, numeric: true),
+    column("cost", "Cost", sortable: false, hidden: game.this_week is none, numeric: true),
+    column("purse", "Purse", sortable: false, hidden: game.this_week is none, numeric: true),
   ]
-  live table = data_table.table(rows.map(line_for), line => line.boat.name, @columns)
+  live table = data_table.table(
+    rows.map(row => line_for(row, game.this_week)),
+    line => line.boat.name,
+    @columns,
+  )
 
   <data_table.Table table={@table} label="The boats, in order of arrival" class="standings">
     view cell(line, field) {

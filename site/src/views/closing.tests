@@ -1,11 +1,7 @@
 import test_tabs { BrowserTab, becomes_true, css, open_tab, wait }
-import ../helpers { sail_home, sail_nearly_home, text_of, under_way }
+import ../helpers { column_of, sail_home, sail_nearly_home, text_of, under_way }
 
 with test_tabs
-
-fn column_of(tab: BrowserTab, number: Int) -> Text {
-  text_of(tab, "tbody tr > :nth-child({number})")
-}
 
 // Whether the chart has the player's gold ink at a place in the bay.
 fn is_on_route(tab: BrowserTab, x: F64, y: F64) -> Bool {

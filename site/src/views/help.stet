@@ -62,7 +62,9 @@ pub view Paused() {
     <Lessons/>
     <div class="row">
       <button class="primary" autofocus on.click={game.sail_on()}>"Sail on"</button>
-      <button on.click={game.prepare(game.tonight.evening.number)}>"Start over"</button>
+      if game.this_week is none {
+        <button on.click={game.prepare(game.tonight.evening.number)}>"Start over"</button>
+      }
       <button on.click={game.give_up()}>"Give up"</button>
     </div>
   </dialog.Dialog>

@@ -24,7 +24,7 @@ pub view Quay(week: Week) {
     }
 
     @refused = ""
-    game.load(wanted)
+    game.set_load(wanted)
   }
 
   fn remove(fish: Fish) {
@@ -34,7 +34,14 @@ pub view Quay(week: Week) {
     }
 
     @refused = ""
-    game.load(@hold[..position] + @hold[position + 1..])
+    game.set_load(@hold[..position] + @hold[position + 1..])
+  }
+
+  fn cast_off() {
+    match week.refusal(@hold) {
+      some(why) => @refused = why.words(week.purse(player))
+      none => game.cast_off()
+    }
   }
 
   <div class="voyage quay" on.mount={window.scroll_to(0, 0)}>
@@ -65,6 +72,10 @@ pub view Quay(week: Week) {
       <footer>
         <Reckoning purse={week.purse(player)}/>
         <p class="refusal" role="alert">{@refused}</p>
+        <p class="hint" id="warning">
+          "Once you cast off, leaving or reloading before you land is giving up."
+        </p>
+        <button class="primary" aria-describedby="warning" on.click={cast_off()}>"Cast off"</button>
       </footer>
     </aside>
   </div>

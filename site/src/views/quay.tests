@@ -31,7 +31,10 @@ test "each choice shows its cost, speed and depth, and a refused one says why" {
   expect refusal(tab) == "Your boat doesn't carry lobster this evening."
   tab.click("Less tuna")
   expect refusal(tab) == "You have no tuna to take off."
-  load(tab, "tuna tuna")
+  load(tab, "tuna")
+  tab.click("Cast off")
+  expect refusal(tab) == "Load at least two baskets to cast off."
+  load(tab, "tuna")
   expect reckoning(tab) == "2|10,000|8% faster|0.60 m" and refusal(tab) == ""
   load(tab, "tuna")
   expect refusal(tab) == "You can take at most two baskets of tuna."
@@ -47,6 +50,7 @@ test "each choice shows its cost, speed and depth, and a refused one says why" {
 test "a reload before casting off costs nothing, and offers the same evening" {
   tab = at_the_quay()
   load(tab, "tuna tuna")
+  expect tab.is_visible("Once you cast off, leaving or reloading before you land is giving up.")
   tab.reload()
   expect text_of(tab, "#kept") == "Evening 1 is next, day 1 of 5. Your purse has 30,000 shillings."
   tab.click("Continue the week")

@@ -112,7 +112,7 @@ action start_week(first: EveningNumber) {
 }
 
 view KeptWeek(kept: Week) {
-  day = kept.results.size
+  day = kept.results.size + Int(kept.at_sea is not none)
 
   <div class="kept">
     <button on.click={game.continue_week(kept)}>"Continue the week"</button>
