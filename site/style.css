@@ -133,12 +133,13 @@ aside h2 { font-size: 1.15rem }
 /* Loading. The cost, any refusal and the way out stay in view while the orders scroll. */
 .quay { grid-template-columns: minmax(0, 1fr) min(26rem, max(19.5rem, 45vw)) }
 .quay aside { gap: 0.6rem; padding-bottom: 0 }
+.quay .bay { touch-action: auto; cursor: default }
 .quay h1 { outline: none }
 .quay .board ul { gap: 0.4rem; margin-top: 0.3rem }
 .quay .name { flex-direction: column; line-height: 1.15 }
 .quay footer { position: sticky; bottom: 0; display: grid; grid-template-columns: 1fr auto; align-items: center; gap: 0.1rem 0.6rem; margin-top: auto; padding: 0.4rem 0 0.6rem; border-top: 1px solid var(--border); background: var(--background) }
 .quay .instruments { display: flex; justify-content: space-between }
-.quay .refusal { grid-column: 1 / -1; min-height: 1lh }
+.remark { grid-column: 1 / -1; font-size: 0.8rem }
 .purses { display: grid; gap: 0.15rem; margin: 0; padding: 0.5rem 0.6rem; border-radius: 0.8rem; background: var(--card); font-size: 0.875rem; list-style: none }
 .purses li { display: grid; grid-template-columns: 4rem 3.6rem 1fr; align-items: baseline; gap: 0.4rem; margin: 0 }
 .purses b { text-align: right; font-variant-numeric: tabular-nums }

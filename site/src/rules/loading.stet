@@ -4,7 +4,7 @@ import ./crew { Crew, player }
 import ./market { Fish, Order }
 
 pub const basket_price = 5000
-const fewest_baskets = 2
+pub const fewest_baskets = 2
 const most_baskets = 6
 const most_of_a_kind = 2
 

@@ -4,8 +4,13 @@ import ../rules/clock
 import ../rules/crew { Crew }
 import ../rules/market { Fish, Order }
 
-// `kinds` are the fish that the player has, or could load. `controls` go beside each fish's name.
-pub view MarketBoard(kinds: List<Fish>, controls: view(Fish) = view(_) {}) {
+// `kinds` are the fish that the player has, or could load, and `lacking` is said of the others.
+// `controls` go beside each fish's name.
+pub view MarketBoard(
+  kinds: List<Fish>,
+  lacking: Str = "not in your hold",
+  controls: view(Fish) = view(_) {},
+) {
   <section class="board" aria-label="Orders">
     <h2>"Orders at Forodhani"</h2>
     <p class="hint">
@@ -13,23 +18,23 @@ pub view MarketBoard(kinds: List<Fish>, controls: view(Fish) = view(_) {}) {
     </p>
     <ul>
       for fish in Fish.all {
-        <FishOrders fish={fish} is_carried={kinds.has(fish)}>controls(fish)</FishOrders>
+        <FishOrders fish={fish} lack={if kinds.has(fish) { none } else { lacking }}>
+          controls(fish)
+        </FishOrders>
       }
     </ul>
   </section>
 }
 
-view FishOrders(fish: Fish, is_carried: Bool, children: view()) {
+view FishOrders(fish: Fish, lack: Str?, children: view()) {
   live carriers = Crew.all.filter(each_crew => game.tonight.entrant(each_crew).hold.has(fish))
   live orders = game.tonight.market.orders.filter(order => order.fish == fish)
 
-  <li class="fish-{fish.name}" class.lacking={not is_carried}>
+  <li class="fish-{fish.name}" class.lacking={lack is not none}>
     <p>
       <span class="name">
         <b>{fish.title}</b>
-        <i>
-          if is_carried { "{fish.swahili}" } else { "not in your hold" }
-        </i>
+        <i>{lack else fish.swahili}</i>
       </span>
       for carrier in @carriers { <Tally sailors={carrier} fish={fish}/> }
       children()

@@ -44,19 +44,22 @@ pub view Quay(week: Week) {
     }
   }
 
+  purse = week.purse(player)
+
   <div class="voyage quay" on.mount={window.scroll_to(0, 0)}>
     <div class="stage"><Bay/></div>
     <aside>
       <header>
         <div>
           <h1 tabindex="-1" autofocus>"Evening {game.tonight.evening.number}"</h1>
-          <p class="hint" id="day">"Day {week.results.size + 1} of {days}. Choose your load."</p>
+          <p class="hint" id="day">
+            "Day {week.results.size + 1} of {days}, with {purse.with_commas()}"
+          </p>
         </div>
         <p role="timer" aria-label="Time of day">{clock.time_of_day(game.tonight.tick)}</p>
         <button on.click={game.go_ashore()}>"Menu"</button>
       </header>
-      <Purses week={week}/>
-      <MarketBoard kinds={week.kinds(player)}>
+      <MarketBoard kinds={week.kinds(player)} lacking="not caught">
         view controls(fish) {
           <span class="stepper">
             <button class="icon" aria-label="Less {fish.name}" on.click={remove(fish)}>
@@ -69,9 +72,16 @@ pub view Quay(week: Week) {
           </span>
         }
       </MarketBoard>
+      <Purses week={week}/>
       <footer>
-        <Reckoning purse={week.purse(player)}/>
-        <p class="refusal" role="alert">{@refused}</p>
+        <Reckoning purse={purse}/>
+        if not @refused.is_empty() {
+          <p class="remark refusal" role="alert">{@refused}</p>
+        } else if loading.is_poor(purse) {
+          <p class="remark">"You get two baskets for whatever you have."</p>
+        } else {
+          <p class="remark">"Add baskets with +, at {loading.basket_price.with_commas()} each."</p>
+        }
         <p class="hint" id="warning">
           "Once you cast off, leaving or reloading before you land is giving up."
         </p>
@@ -102,11 +112,12 @@ view Purses(week: Week) {
 fn listed(baskets: [Fish]) -> Text {
   Fish.all
     .filter(fish => baskets.has(fish))
-    .map(fish => "{baskets.count(held => held == fish)} {fish.name}")
+    .map(fish => "{baskets.count(held => held == fish)}\u{a0}{fish.name}")
     .join(", ")
 }
 
 view Reckoning(purse: Size) {
+  live is_too_light = @hold.size < loading.fewest_baskets
   live percent = (100.0 * weight.pace(game.dhow.baskets)).round().to_int_clamped(0, 200) - 100
 
   <dl class="instruments" aria-live="polite" aria-atomic="true">
@@ -115,13 +126,20 @@ view Reckoning(purse: Size) {
     <div>
       <dt>"Speed"</dt>
       <dd id="pace">
-        if @percent == 0 {
+        if @is_too_light {
+          "–"
+        } else if @percent == 0 {
           "As usual"
         } else {
           "{@percent.abs()}% {if @percent > 0 { "faster" } else { "slower" }}"
         }
       </dd>
     </div>
-    <div><dt>"Needs depth"</dt><dd id="draft">"{game.dhow.draft().to_fixed(2)} m"</dd></div>
+    <div>
+      <dt>"Needs depth"</dt>
+      <dd id="draft">
+        if @is_too_light { "–" } else { "{game.dhow.draft().to_fixed(2)} m" }
+      </dd>
+    </div>
   </dl>
 }

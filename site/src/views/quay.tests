@@ -1,5 +1,5 @@
-import test_tabs { BrowserTab, css, wait }
-import ../helpers { at_the_quay, load, text_of }
+import test_tabs { BrowserTab, css, open_blank_tab, wait }
+import ../helpers { at_the_quay, load, text_of, the_bay }
 
 with test_tabs
 
@@ -27,6 +27,7 @@ test "the first loading shows the bay at 17:30, the orders, every purse and the 
 test "each choice shows its cost, speed and depth, and a refused one says why" {
   set_time_limit(120s)
   tab = at_the_quay()
+  expect reckoning(tab) == "0|0|–|–"
   load(tab, "lobster")
   expect refusal(tab) == "Your boat doesn't carry lobster this evening."
   tab.click("Less tuna")
@@ -56,4 +57,47 @@ test "a reload before casting off costs nothing, and offers the same evening" {
   tab.click("Continue the week")
   expect text_of(tab, "h1") == "Evening 1"
   expect text_of(tab, ".purses b") == "30,000|30,000|30,000|30,000"
+}
+
+test "a week can be started, loaded and cast off by the keyboard alone" {
+  tab = open_blank_tab()
+  tab.resize(568, 320)
+  tab.visit("/")
+  tab.set_frame_rate(4)
+  for key in ["tab", "enter", "tab"] { tab.press(key) }
+  expect tab.is_focused("Menu")
+  for fish in Fish.all {
+    for verb in ["Less", "More"] {
+      tab.press("tab")
+      button = "{verb} {fish.name}"
+      expect tab.is_focused(button)
+      expect not tab.bounding_box(button).overlaps(tab.bounding_box(css("footer")))
+    }
+
+    tab.press(if fish == :tuna { "enter" } else { "space" })
+  }
+
+  expect text_of(tab, "output") == "0|1|1|1|1"
+  for key in ["tab", "enter", "p"] { tab.press(key) }
+  expect tab.is_visible("Sail on")
+}
+
+test "on a phone, the cost and any refusal stay in view, and casting off brings back the bay" {
+  set_time_limit(120s)
+  (width, height) = each((320, 568), (390, 800), (568, 320))
+  tab = open_blank_tab()
+  tab.add_touch_screen()
+  tab.resize(width, height)
+  tab.visit("/")
+  tab.set_frame_rate(4)
+  tab.tap("Sail a week")
+  expect tab.bounding_box(the_bay()).y == 0.0
+  for _ in 0..3 { tab.tap("More snapper") }
+  footer = tab.bounding_box(css("footer"))
+  expect refusal(tab) != "" and footer.y + footer.height <= F64(height) + 0.5
+  expect not tab.overflows_horizontally(css("html, aside"))
+
+  tab.tap("Cast off")
+  wear = tab.bounding_box("Wear round")
+  expect tab.bounding_box(the_bay()).y == 0.0 and wear.y + wear.height < F64(height)
 }

@@ -57,8 +57,8 @@ pub view Title() {
       <p>
         "Dusk off Zanzibar. The sea breeze is dying, the tide is running out, and three other dhows want the night market's best orders."
       </p>
-      <EveningChooser/>
       if saved_week.latest is some(kept) { <KeptWeek kept={kept}/> }
+      <EveningChooser/>
       <Lessons has_week={true}/>
     </section>
   </div>
