@@ -159,7 +159,7 @@ aside h2 { font-size: 1.15rem }
   padding: 1rem 1.5rem;
 }
 .verdict { grid-row: span 2; display: grid; align-content: center; gap: 0.6rem }
-.verdict h1 { color: #ffc94d; font-size: 2.3rem; outline: none }
+.verdict h1, .week-end h1 { color: #ffc94d; font-size: 2.3rem; outline: none }
 .verdict .row { margin-top: 0.6rem }
 .receipt { margin: 0.6rem 0 0; padding: 0; list-style: none }
 .receipt li { display: flex; justify-content: space-between; margin: 0; padding: 0.55rem 0; border-top: 1px solid var(--border) }
@@ -169,6 +169,8 @@ aside h2 { font-size: 1.15rem }
 .timeline { display: grid; grid-template-columns: 6.2rem 1fr auto; align-items: center; gap: 0.8rem; margin: 0.6rem 0 0.3rem; font-variant-numeric: tabular-nums }
 .timeline input { width: 100% }
 .standings, .standings tr { --row-background: #12152e; background: #12152e }
+
+.week-end { display: grid; grid-template-columns: minmax(0, 60rem); place-content: center; gap: 0.8rem; min-height: 100dvh; padding: 1rem }
 
 /* The boats start in the chart's bottom corners, so its buttons go over the land. */
 .chart .zoomable-buttons { inset: 0.4rem 0.4rem auto auto }

@@ -15,6 +15,7 @@ import ./views/help { Paused }
 import ./views/quay { Quay }
 import ./views/market_board { MarketBoard }
 import ./views/title { Title }
+import ./views/week_table { WeekTable }
 
 view Page() {
   <main class="dark" on.keydown={keys.press(event)} on.keyup={keys.release(event)}>
@@ -22,6 +23,7 @@ view Page() {
       :title => <Title/>
       :loading => if game.this_week is some(week) { <Quay week={week}/> }
       :over => <Closing/>
+      :week_over => if game.this_week is some(week) { <WeekTable week={week}/> }
       else => <Voyage/>
     }
     <toasts.ToastList/>

@@ -17,7 +17,7 @@ import ./saved_week
 import ./sound
 
 // Once the player has landed or given up, the rest of the race is hurried along.
-pub type Phase = title | loading | ready | sailing | paused | hurrying | over
+pub type Phase = title | loading | ready | sailing | paused | hurrying | over | week_over
 
 pub var phase = Phase.title
 pub var tonight = Race(Evening(1))
@@ -59,7 +59,13 @@ fn keep(seen: Week?, next: Week) -> Bool {
   true
 }
 
+// Goes to the next loading, or after the last evening to the week's table.
 pub fn go_on() {
+  if @this_week is some(current) and current.is_over() {
+    @phase = :week_over
+    return
+  }
+
   set_load([])
   @phase = :loading
 }

@@ -72,3 +72,30 @@ test "giving up loses the load and its cost, and there's no starting over" {
   tab.click("Continue the week")
   expect purses(tab) == "10,000|81,000|116,000|47,000"
 }
+
+test "a boat that has run out of money still sails all five evenings, and there's no sixth" {
+  set_time_limit(400s)
+  tab = at_the_quay()
+  cast_off_with(tab, pairs)
+  forfeit(tab)
+  for (day, cost) in [(2, "10,000"), (3, "0"), (4, "0"), (5, "0")] {
+    tab.click("Next evening")
+    expect text_of(tab, "#day") == "Day {day} of 5, with {cost}"
+    kind = tab.texts(css("li:not(.lacking) .name b"))[0].lower_ascii()
+    load(tab, "snapper snapper {kind}")
+    expect text_of(tab, ".refusal").contains("only")
+      and text_of(tab, "#baskets, #cost") == "2|{cost}"
+    tab.click("Cast off")
+    forfeit(tab)
+    expect text_of(tab, "#purse") == "Your load cost {cost}, and your purse now has 0."
+  }
+
+  expect not tab.is_visible("Next evening")
+  tab.click("See the week's table")
+  rows = tab.texts(css("tbody tr"))
+  expect rows[3] == "Upepo (you) 4 −20,000 −10,000 0 0 0 0"
+  tab.reload()
+  expect not tab.is_visible("Continue the week")
+  tab.click("See the week's table")
+  expect tab.texts(css("tbody tr")) == rows
+}

@@ -75,3 +75,14 @@ pub fn at_the_quay(first: Int = 1) -> BrowserTab {
 pub fn load(tab: BrowserTab, baskets: Str) {
   for fish in baskets.words() { tab.click("More {fish}") }
 }
+
+// A saved week in which every boat paid 10,000 on each evening, and had these sales in thousands.
+pub fn week_text(first: Int, sales: [[Int; 4]]) -> Text {
+  results = sales.map(evening => {
+    outings =
+      evening.map(it => `{"hold":["snapper","snapper"],"paid":10000,"sales":` + "{1000 * it}}")
+    "[{outings.join(",")}]"
+  })
+
+  `{"week":{"id":"kept","first":` + "{first}" + `,"results":[` + results.join(",") + "]}}"
+}

@@ -8,7 +8,7 @@ import ../rules/evening
 import ../rules/standings { Standing }
 import ../rules/week { Week, days }
 import ./chart_view { Chart }
-import ./market_board { Dot }
+import ./market_board { BoatName }
 import ./title { Best }
 
 table headline(rank: Int) -> Str {
@@ -43,8 +43,10 @@ pub view Closing() {
         <Best number={number}/>
       }
       <div class="row">
-        if game.this_week is not none {
-          <button class="primary" on.click={game.go_on()}>"Next evening"</button>
+        if game.this_week is some(current) {
+          <button class="primary" on.click={game.go_on()}>
+            if current.is_over() { "See the week's table" } else { "Next evening" }
+          </button>
         } else {
           <button class="primary" on.click={game.prepare(evening.after(number))}>
             "Next evening"
@@ -124,9 +126,7 @@ view Standings(rows: List<Standing>) {
   <data_table.Table table={@table} label="The boats, in order of arrival" class="standings">
     view cell(line, field) {
       match field {
-        "boat" => <span>
-          <Dot sailors={line.boat}/>" {line.boat.title}" if line.boat == player { " (you)" }
-        </span>
+        "boat" => <BoatName sailors={line.boat}/>
         else => "{@table.cell_text(line, field)}"
       }
     }

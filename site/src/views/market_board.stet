@@ -1,7 +1,7 @@
 // The cooks' orders, and who has filled them so far.
 import ../game
 import ../rules/clock
-import ../rules/crew { Crew }
+import ../rules/crew { Crew, player }
 import ../rules/market { Fish, Order }
 
 // `kinds` are the fish that the player has, or could load, and `lacking` is said of the others.
@@ -70,6 +70,12 @@ view Ticket(order: Order) {
       <small>{order.cook}</small>
     }
   </div>
+}
+
+pub view BoatName(sailors: Crew) {
+  <span>
+    <Dot sailors={sailors}/>" {sailors.title}" if sailors == player { " (you)" }
+  </span>
 }
 
 pub view Dot(sailors: Crew) {

@@ -115,9 +115,14 @@ view KeptWeek(kept: Week) {
   day = kept.results.size + Int(kept.at_sea is not none)
 
   <div class="kept">
-    <button on.click={game.continue_week(kept)}>"Continue the week"</button>
+    <button on.click={game.continue_week(kept)}>
+      if day < days { "Continue the week" } else { "See the week's table" }
+    </button>
     <p class="hint" id="kept">
-      "Evening {kept.number_on(day)} is next, day {day + 1} of {days}. Your purse has {kept.purse(player).with_commas()} shillings."
+      if day < days {
+        "Evening {kept.number_on(day)} is next, day {day + 1} of {days}. "
+      }
+      "Your purse has {kept.purse(player).with_commas()} shillings."
     </p>
   </div>
 }
