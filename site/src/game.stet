@@ -1,4 +1,5 @@
 // The page's state: the race that's on, and what the player is doing about it.
+import browser
 import page
 import widgets/toasts
 import ./records { Landing }
@@ -26,6 +27,9 @@ pub var hands = Tiller(@tonight.entrant(player).helm)
 // The week as this tab last saved it, or none on a single evening.
 pub var this_week: Week? = none
 
+// Whether this tab was sent to the first screen because another had changed the week.
+pub var was_overtaken = false
+
 pub live dhow = @tonight.entrant(player).boat
 pub live breeze = @tonight.signs(@dhow).pennant.wind
 pub live mate = advice.for_boat(@dhow, @breeze, @tonight.tide())
@@ -33,6 +37,7 @@ pub live is_sailing = @phase == :sailing
 
 pub fn prepare(number: Int) {
   @this_week = none
+  @was_overtaken = false
   line_up(Race(Evening(number)))
   @phase = :ready
 }
@@ -53,10 +58,36 @@ pub fn continue_week(seen: Week) {
 }
 
 fn keep(seen: Week?, next: Week) -> Bool {
-  if not saved_week.swap(seen, next) { return false }
+  if not saved_week.swap(seen, next) {
+    give_way()
+    return false
+  }
 
   @this_week = next
+  @was_overtaken = false
   true
+}
+
+fn give_way() {
+  @this_week = none
+  @was_overtaken = true
+  @phase = :title
+}
+
+// Nobody should load or sail for an evening that can no longer count. A tab that misses this news
+// is stopped when it comes to save.
+task follow_other_tabs {
+  run while @phase is :loading | :sailing | :paused
+    and @this_week is not none
+    and @this_week != saved_week.latest
+
+  give_way()
+}
+
+// The browser's Back button may bring the page back just as it was left, so the race has to end
+// here. If the page is lost without this warning, `continue_week` comes to the same result.
+task give_up_on_leaving {
+  window.on_pagehide(_ => if @this_week is not none and @phase is :sailing | :paused { give_up() })
 }
 
 // Goes to the next loading, or after the last evening to the week's table.
@@ -163,7 +194,7 @@ task keep_time {
     last_frame = now
 
     // Rounding to the nearest tick keeps a jittery 60 Hz screen at one tick to a frame.
-    while ticks_due >= 0.5 and @phase != :over {
+    while ticks_due >= 0.5 and @phase is :sailing | :hurrying {
       advance()
       ticks_due -= 1.0
     }

@@ -1,6 +1,8 @@
 // A week, played through the page.
 import test_tabs { BrowserTab, becomes_true, css, wait }
-import ./helpers { at_the_quay, column_of, load, sail_for, sail_nearly_home, text_of }
+import ./helpers {
+  another_tab, at_the_quay, column_of, load, sail_for, sail_nearly_home, text_of, week_text,
+}
 
 with test_tabs
 
@@ -98,4 +100,98 @@ test "a boat that has run out of money still sails all five evenings, and there'
   expect not tab.is_visible("Continue the week")
   tab.click("See the week's table")
   expect tab.texts(css("tbody tr")) == rows
+}
+
+fn continued(tab: BrowserTab) -> Text {
+  tab.reload()
+  tab.click("Continue the week")
+  "{text_of(tab, "h1")}: {purses(tab)}"
+}
+
+const after_giving_up = "Evening 2: 10,000|81,000|116,000|47,000"
+const overtaken = "The week has moved on in another tab, and what was saved there stands."
+
+test "a reload at sea is giving up, and another changes nothing" {
+  set_time_limit(120s)
+  tab = at_the_quay()
+  cast_off_with(tab, pairs)
+  wait(10500ms)
+  expect text_of(tab, "[role=timer]") == "17:40"
+  tab.reload()
+  expect text_of(tab, "#kept") == "Evening 2 is next, day 2 of 5. Your purse has 10,000 shillings."
+  expect tab.count(css("#at-sea")) == 0
+  for _ in 0..2 { expect continued(tab) == after_giving_up }
+}
+
+test "so is a crash, which gives the page no chance to save" {
+  set_time_limit(120s)
+  tab = at_the_quay()
+  cast_off_with(tab, pairs)
+  at_sea = tab.stored(:unsent, "week")
+  tab.reload()
+  tab.store(:unsent, "week", at_sea)
+  expect text_of(tab, "#at-sea").starts_with("Evening 1 was left at sea")
+  for _ in 0..2 { expect continued(tab) == after_giving_up }
+}
+
+test "a landing stands through a reload, and a second tab can't sail that evening again" {
+  set_time_limit(400s)
+  other = at_the_quay()
+  load(other, "octopus octopus")
+  tab = another_tab()
+  tab.click("Continue the week")
+  cast_off_with(tab, pairs)
+  expect other.is_visible(overtaken) and not other.is_visible("Cast off")
+
+  other.hide()
+  land_first(tab)
+  expect continued(tab) == "Evening 2: 98,000|65,000|66,000|33,000"
+  other.show()
+  other.click("Continue the week")
+  expect text_of(other, "h1") == "Evening 2" and purses(other) == purses(tab)
+}
+
+test "if a second tab goes on while the first is at sea, its result stands" {
+  set_time_limit(120s)
+  tab = at_the_quay()
+  cast_off_with(tab, pairs)
+  other = another_tab()
+  expect other.has_text(css("#at-sea"), "another tab") and tab.is_visible("Wear round")
+  other.click("Continue the week")
+  expect tab.is_visible(overtaken) and continued(tab) == after_giving_up
+}
+
+// In this week, another tab has landed first on evening 1.
+fn landed_elsewhere() -> Text { week_text(1, [[78, 10, 10, 10]]) }
+
+type Step = casting_off | giving_up | leaving
+
+test "a tab that has missed another's save can't pay or count over it" {
+  set_time_limit(120s)
+  step: Step = each(:casting_off, :giving_up, :leaving)
+  tab = at_the_quay()
+  load(tab, pairs)
+  if step != :casting_off { tab.click("Cast off") }
+  tab.store(:unsent, "week", landed_elsewhere(), is_heard: false)
+  match step {
+    :casting_off => tab.click("Cast off")
+    :giving_up => for button in ["Pause", "Give up"] { tab.click(button) }
+    :leaving => tab.reload()
+  }
+
+  expect tab.is_visible(overtaken) == (step != :leaving)
+  expect text_of(tab, "#kept").ends_with("98,000 shillings.")
+  expect continued(tab) == "Evening 2: 98,000|30,000|30,000|30,000"
+}
+
+test "going on from a closing screen doesn't give up an evening that another tab is sailing" {
+  set_time_limit(120s)
+  tab = at_the_quay()
+  cast_off_with(tab, pairs)
+  forfeit(tab)
+  other = another_tab()
+  other.click("Continue the week")
+  cast_off_with(other, "snapper snapper")
+  tab.click("Next evening")
+  expect tab.is_visible(overtaken) and other.is_visible("Wear round")
 }

@@ -57,6 +57,11 @@ pub view Title() {
       <p>
         "Dusk off Zanzibar. The sea breeze is dying, the tide is running out, and three other dhows want the night market's best orders."
       </p>
+      if game.was_overtaken {
+        <p class="refusal" role="alert">
+          "The week has moved on in another tab, and what was saved there stands."
+        </p>
+      }
       if saved_week.latest is some(kept) { <KeptWeek kept={kept}/> }
       <EveningChooser/>
       <Lessons has_week={true}/>
@@ -124,6 +129,11 @@ view KeptWeek(kept: Week) {
       }
       "Your purse has {kept.purse(player).with_commas()} shillings."
     </p>
+    if kept.at_sea is not none {
+      <p class="refusal" id="at-sea">
+        "Evening {kept.number_on(day - 1)} was left at sea, so this gives it up. If you're still sailing it in another tab, finish it there first."
+      </p>
+    }
   </div>
 }
 
