@@ -109,7 +109,10 @@ pub fn set_load(baskets: [Fish]) {
 pub fn cast_off() {
   var next = copy @this_week else return
   next.cast_off(@tonight.entrant(player).hold)
-  if keep(copy @this_week, next) { sail_on() }
+  if not keep(copy @this_week, next) { return }
+
+  if saved_week.has_failed { toasts.show("The week couldn't be saved. You can play on.") }
+  sail_on()
 }
 
 // The result is saved as soon as the player's own is known, so that a reload can't change it. The

@@ -195,3 +195,50 @@ test "going on from a closing screen doesn't give up an evening that another tab
   tab.click("Next evening")
   expect tab.is_visible(overtaken) and other.is_visible("Wear round")
 }
+
+test "if saving fails, the page says so and the week goes on, and a later save catches up" {
+  set_time_limit(180s)
+  tab = another_tab()
+  tab.set_storage_full(true)
+  tab.click("Sail a week")
+  expect tab.has_text(css("#unsaved"), "The week couldn't be saved.")
+  cast_off_with(tab, pairs)
+  expect tab.is_visible("The week couldn't be saved. You can play on.")
+  forfeit(tab)
+  expect tab.is_visible(css("#unsaved")) and column_of(tab, 8) == "116,000|81,000|47,000|10,000"
+  tab.click("Menu")
+  tab.click("Continue the week")
+  expect "{text_of(tab, "h1")}: {purses(tab)}" == after_giving_up
+
+  tab.set_storage_full(false)
+  cast_off_with(tab, "snapper snapper")
+  forfeit(tab)
+  expect tab.count(css("#unsaved")) == 0 and continued(tab).starts_with("Evening 3: 0|")
+}
+
+test "a tab that couldn't save doesn't later overwrite a result that another tab did" {
+  set_time_limit(180s)
+  tab = at_the_quay()
+  tab.set_storage_full(true)
+  cast_off_with(tab, pairs)
+  tab.set_storage_full(false)
+  tab.store(:unsent, "week", landed_elsewhere())
+  forfeit(tab)
+  expect tab.is_visible(css("#unsaved"))
+  expect continued(tab) == "Evening 2: 98,000|30,000|30,000|30,000"
+}
+
+test "a saved week that can't be read is reported, and doesn't stop a new one" {
+  tab = another_tab()
+  tab.store(:unsent, "week", landed_elsewhere().replace("10000", "900000"))
+  expect tab.is_visible("The week that was saved can't be read.")
+  tab.click("Sail a week")
+  expect continued(tab) == "Evening 1: 30,000|30,000|30,000|30,000"
+}
+
+test "nothing that's clicked or typed at random breaks a week" {
+  set_time_limit(180s)
+  tab = at_the_quay()
+  load(tab, pairs)
+  tab.run_random_steps(40)
+}

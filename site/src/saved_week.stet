@@ -6,10 +6,14 @@ import ./rules/week { Week }
 data Kept { week: Week? = none }
 Kept is Json
 
-// This area outlasts a browser that's killed, which would otherwise give a second try.
-live saved = storage.slot("week", Kept {}, area: :unsent)
+// This area outlasts a browser that's killed, which would otherwise give a second try. The usual
+// notice of a failed save would lie over a phone's helm, so the page tells of that itself.
+live saved = storage.slot("week", Kept {}, area: :unsent, shows_notice: false)
 
+// If a save has failed, this has the change all the same.
 pub live latest = @saved.value.week
+pub live has_failed = @saved.has_failed
+pub live is_unreadable = @saved.is_unreadable
 
 data MovedOn {}
 

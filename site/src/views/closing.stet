@@ -9,6 +9,7 @@ import ../rules/standings { Standing }
 import ../rules/week { Week, days }
 import ./chart_view { Chart }
 import ./market_board { BoatName }
+import ./save_trouble { SaveTrouble }
 import ./title { Best }
 
 table headline(rank: Int) -> Str {
@@ -39,6 +40,7 @@ pub view Closing() {
         <p id="purse">
           "Your load cost {current.last_paid(player).with_commas()}, and your purse now has {current.purse(player).with_commas()}."
         </p>
+        <SaveTrouble/>
       } else {
         <Best number={number}/>
       }

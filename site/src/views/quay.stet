@@ -10,6 +10,7 @@ import ../rules/week { Week, days }
 import ../rules/weight
 import ./bay_view { Bay }
 import ./market_board { Dot, MarketBoard }
+import ./save_trouble { SaveTrouble }
 
 live hold = game.tonight.entrant(player).hold
 
@@ -59,6 +60,7 @@ pub view Quay(week: Week) {
         <p role="timer" aria-label="Time of day">{clock.time_of_day(game.tonight.tick)}</p>
         <button on.click={game.go_ashore()}>"Menu"</button>
       </header>
+      <SaveTrouble/>
       <MarketBoard kinds={week.kinds(player)} lacking="not caught">
         view controls(fish) {
           <span class="stepper">

@@ -17,6 +17,7 @@ import ../rules/boat { Helm }
 import ../rules/week { Week, days }
 import ../saved_week
 import ./help { Lessons }
+import ./save_trouble { SaveTrouble }
 
 // The picture is of a real race, stopped just as the wind is turning.
 fn posed_race() -> Race {
@@ -62,6 +63,7 @@ pub view Title() {
           "The week has moved on in another tab, and what was saved there stands."
         </p>
       }
+      <SaveTrouble/>
       if saved_week.latest is some(kept) { <KeptWeek kept={kept}/> }
       <EveningChooser/>
       <Lessons has_week={true}/>

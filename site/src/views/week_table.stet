@@ -7,6 +7,7 @@ import ../rules/crew { Crew, player }
 import ../rules/placings { Placing }
 import ../rules/week { Week, days }
 import ./market_board { BoatName }
+import ./save_trouble { SaveTrouble }
 
 table headline(place: Int, is_shared: Bool) -> Str {
   1 | false => "You win the week!"
@@ -27,6 +28,7 @@ pub view WeekTable(week: Week) {
     <h1 tabindex="-1" autofocus>
       {headline(own.place, rows.count(row => row.place == own.place) > 1)}
     </h1>
+    <SaveTrouble/>
     <Ranking week={week} rows={rows}/>
     <div class="row"><button class="primary" on.click={game.go_ashore()}>"Menu"</button></div>
   </div>
