@@ -1,5 +1,5 @@
 import test_tabs { BrowserTab, TestColor, becomes_true, css }
-import ../helpers { under_way }
+import ../helpers { at_the_quay, load, under_way }
 import ../rules/boat { Helm }
 import ../rules/crew { Crew }
 import ../rules/wind { Wind }
@@ -95,4 +95,24 @@ test "at any time on the chart, its arrows, its shallows and its boats are as th
       expect hex(reader.color_at(entrant.boat.place)) == entrant.crew.color
     }
   }
+}
+
+test "water that's 0.72 m deep is among the chart's shallows with six baskets, but not with two" {
+  set_time_limit(240s)
+  (baskets, shade) =
+    each(("tuna tuna", "#dde8dc"), ("tuna tuna octopus octopus snapper snapper", "#b2d4d2"))
+  tab = at_the_quay()
+  load(tab, baskets)
+  for button in ["Cast off", "Pause", "Give up"] { tab.click(button) }
+  expect becomes_true(20s, () => tab.is_visible("Still at sea"))
+  pixels_per_unit = tab.bounding_box(css("#chart")).width / 1500.0
+  var reader = Reader { tab, pixels_per_unit, truth: Race(Evening(1)) }
+  reader.wind_to(20)
+
+  // This line runs down the gentle slope of the bank beside Changuu.
+  slope = List.filled_by(400, i => at(365.0, 660.0) + toward(130.0) * (F64(i) / 8.0))
+  place = slope.first_where(point => reader.truth.tide() - bay.bed_height(point) >= 0.72)
+    else panic("the bank is too steep")
+  expect (reader.truth.tide() - bay.bed_height(place)).is_near(0.72, 0.005)
+  expect hex(reader.color_at(place)) == shade
 }

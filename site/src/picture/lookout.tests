@@ -1,12 +1,14 @@
 // Helps a test to hold the picture against the truth. It sails an evening in the page, and the same
 // evening by the rules alone, with nobody touching the helm in either.
 import test_tabs { BrowserTab, TestColor, open_blank_tab, wait }
-import ../helpers { text_of, the_bay }
+import ../helpers { at_the_quay, load, text_of, the_bay }
 import ../rules/clock
 import ../rules/crew { player }
 import ../rules/evening { Evening }
 import ../rules/geometry { Vector, at }
+import ../rules/market { Fish }
 import ../rules/race { Race }
+import ../rules/week { Week }
 import ../rules/wind { Wind }
 import ./camera { Camera }
 
@@ -31,6 +33,16 @@ pub fn Lookout.new(
   tab.click("Cast off")
   box = tab.bounding_box(the_bay())
   Lookout { tab, truth: Race(Evening(evening)), canvas: at(box.width, box.height) }
+}
+
+// The first loading of a week, with these baskets aboard.
+pub fn Lookout.loaded(evening: Int, hold: List<Fish>) -> Lookout {
+  tab = at_the_quay(first: evening)
+  wait(frame)
+  load(tab, hold.map(fish => fish.name).join(" "))
+  tab.set_reduced_motion(true)
+  tab.click("Cast off")
+  Lookout { tab, truth: Week("", evening).race_with(hold), canvas: at(1500.0, 1000.0) }
 }
 
 pub fn Lookout.resize(edit self, window: (Int, Int)) {

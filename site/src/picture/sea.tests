@@ -1,7 +1,10 @@
-import test_tabs { TestColor }
-import ../helpers { the_bay }
+import test_tabs { TestColor, wait }
+import ../helpers { at_the_quay, load, the_bay }
 import ../rules/crew { player }
+import ../rules/evening { Evening }
 import ../rules/geometry { toward }
+import ../rules/market { Fish }
+import ../rules/race { Race }
 import ./camera
 import ./lookout { Lookout, distance_to_line }
 import ./sightings
@@ -52,9 +55,9 @@ fn color_off(lookout: Lookout, edge: Edge, units: F64) -> TestColor {
   lookout.color_at(edge.place + edge.seaward * units)
 }
 
-// A keel draws 0.7 meters.
-fn surf_edges(lookout: Lookout) -> List<Edge> {
-  edges_at(lookout.truth.tide() - 0.7).filter(edge => is_in_the_open(lookout, edge.place))
+// With four baskets, a keel draws 0.7 meters.
+fn surf_edges(lookout: Lookout, draft: F64 = 0.7) -> List<Edge> {
+  edges_at(lookout.truth.tide() - draft).filter(edge => is_in_the_open(lookout, edge.place))
 }
 
 // The line is paler than the water on both sides of it.
@@ -87,6 +90,40 @@ test "as the tide falls, the surf is where a keel would touch, and the sand is d
     expect surf.filter(edge => not shows_surf(lookout, edge)) == []
     expect sand.filter(edge => not shows_waterline(lookout, edge)) == []
   }
+}
+
+test "with the lightest load or the heaviest, the surf is where that keel would touch" {
+  set_time_limit(240s)
+  six: List<Fish> = [:kingfish, :kingfish, :tuna, :tuna, :octopus, :octopus]
+  (baskets, draft) = each((2, 0.6), (6, 0.8))
+  var lookout = Lookout.loaded(1, six[..baskets])
+  lookout.pause_at(12)
+  surf = surf_edges(lookout, draft: draft)
+  expect surf.size > 50 and surf.filter(edge => not shows_surf(lookout, edge)) == []
+  expect surf_edges(lookout).any(edge => not shows_surf(lookout, edge))
+}
+
+test "at the loading, the surf moves with the load" {
+  tab = at_the_quay()
+
+  box = tab.bounding_box(the_bay())
+  lens = camera.whole_bay(at(box.width, box.height))
+
+  // At 17:30 on evening 1, the crest of Nyange Bank is under about 0.6 meters of water.
+  nyange = bay.shoals[8]
+  depth = Race(Evening(1)).tide() - nyange.crest
+  pixel = (nyange.center - lens.corner) * lens.pixels_per_unit
+  var widths = List<Int>()
+  for baskets in ["tuna tuna", "octopus octopus", "snapper snapper"] {
+    load(tab, baskets)
+    wait(250ms)
+    surf = List
+      .filled_by(41, i => i)
+      .filter(i => tab.color_at(the_bay(), pixel.x + F64(i - 20), pixel.y).r > 200)
+    widths.push((surf.last() else 0) - (surf.first() else 0))
+  }
+
+  expect 0.55 < depth < 0.65 and widths[0] + 3 < widths[1] and widths[1] + 3 < widths[2]
 }
 
 test "on a phone, where the picture follows the boat, the ground stays in its place" {
