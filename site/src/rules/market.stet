@@ -109,7 +109,37 @@ pub fn Market.land(edit self, arrival: Arrival) {
 
   if @has_landed(arrival.crew) { return }
 
+  prove every order in before { not has_sold(arrival, order) }
+
   for basket, fish in arrival.hold {
+    invariant @arrivals == old @arrivals and @orders.size == before.size
+
+    // The earlier baskets have gone to open orders for their fish, no two to the same one.
+    invariant every i, order in @orders {
+      order == before[i]
+        or (before[i].filled_by is none
+          and order == Order { ..before[i], filled_by: arrival.crew, basket: order.basket }
+          and order.basket < basket
+          and arrival.hold[order.basket] == order.fish)
+    }
+
+    invariant every later, order in @orders {
+      every earlier in 0..later {
+        if has_sold(arrival, order) and has_sold(arrival, @orders[earlier]) {
+          @orders[earlier].basket != order.basket
+        }
+      }
+    }
+
+    // None of them has passed over an order that's still open.
+    invariant every sold in 0..basket {
+      every i, order in @orders {
+        if order.fish == arrival.hold[sold] and order.filled_by is none {
+          any j in 0..i { has_sold(arrival, @orders[j]) and @orders[j].basket == sold }
+        }
+      }
+    }
+
     next = next_order(@orders, fish) else continue
     @orders[next] = Order { ..@orders[next], filled_by: arrival.crew, basket }
   }

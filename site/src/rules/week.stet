@@ -28,7 +28,7 @@ pub type Week {
   // There's no sixth evening.
   claim @results.size + Int(@at_sea is not none) <= 5
   // No purse is ever negative.
-  claim every crew in Crew.all { balance(@results, @at_sea, crew) >= 0 }
+  claim every sailors in Crew.all { balance(@results, @at_sea, sailors) >= 0 }
   // A result is never changed or taken back.
   claim every method {
     @id == old @id and @first == old @first and (old @results).is_prefix_of(@results)
@@ -36,20 +36,21 @@ pub type Week {
 
 pub Week is Json
 
-fn balance(results: [List<Outing>], at_sea: List<Outing>?, sailors: Crew) -> Int {
-  staked = if at_sea is some(outings) { outings[Int(sailors)].paid } else { 0 }
-  first_purse + results.sum(outings => outings[Int(sailors)].gain()) - staked
+// 30,000, plus a boat's sales, less what it has paid.
+spec fn balance(results: [List<Outing>], at_sea: List<Outing>?, sailors: Crew) -> Int {
+  sales = results.sum(outings => outings[Int(sailors)].sales)
+  paid = results.sum(outings => outings[Int(sailors)].paid)
+  paid_tonight = if at_sea is some(outings) { outings[Int(sailors)].paid } else { 0 }
+  30_000 + sales - paid - paid_tonight
 }
 
 pub fn Week.new(id: Text, first: EveningNumber) -> Week { Week { id, first } }
 
 pub fn Week.purse(self, sailors: Crew) -> Size {
-  spec sales = @results.sum(outings => outings[Int(sailors)].sales)
-  spec paid = @results.sum(outings => outings[Int(sailors)].paid)
-  spec paid_tonight = if @at_sea is some(outings) { outings[Int(sailors)].paid } else { 0 }
-  claim result == 30_000 + sales - paid - paid_tonight
+  claim result == balance(@results, @at_sea, sailors)
 
-  balance(@results, @at_sea, sailors)
+  staked = if @at_sea is some(outings) { outings[Int(sailors)].paid } else { 0 }
+  first_purse + @results.sum(outings => outings[Int(sailors)].gain()) - staked
 }
 
 // What a boat paid on the latest evening that has a result.
@@ -61,7 +62,9 @@ pub fn Week.is_over(self) -> Bool { @results.size == days }
 
 // The days are counted from 0.
 pub fn Week.number_on(self, day: Size) -> EveningNumber {
-  claim result == (@first - 1 + day) % 999_999 + 1
+  claim if day < 5 {
+    result == @first + day - (if @first + day > 999_999 { 999_999 } else { 0 })
+  }
 
   (@first - 1 + day) % 999_999 + 1
 }
@@ -137,19 +140,19 @@ pub fn Week.settle(edit self, race: Race) {
     entered.hold == outings[Int(sailors)].hold
       and entered.paid == outings[Int(sailors)].paid
       and entered.sales == sales
-      and @purse(sailors) == before.purse(sailors) + sales
+      and balance(@results, @at_sea, sailors)
+        == balance(before.results, before.at_sea, sailors) + sales
   }
 
-  outings = @at_sea.take() else panic("no boat is at sea")
-  @results.push(Crew.all.map(sailors => Outing {
-    ..outings[Int(sailors)],
-    sales: race.market.takings(sailors),
-  }))
+  var outings = @at_sea.take() else panic("no boat is at sea")
+  for sailors in Crew.all { outings[Int(sailors)].sales = race.market.takings(sailors) }
+  @results.push(outings)
 }
 
 // An evening that was left at sea counts as given up, and the rivals sail it without the player.
 pub fn Week.abandon(edit self) {
-  claim @at_sea is none and @purse(player) == old @purse(player)
+  claim @at_sea is none
+    and balance(@results, @at_sea, player) == old balance(@results, @at_sea, player)
   claim @results.size == old @results.size + Int(old @at_sea is not none)
 
   if @at_sea is none { return }
