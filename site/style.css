@@ -137,13 +137,14 @@ aside h2 { font-size: 1.15rem }
 .quay h1 { outline: none }
 .quay .board ul { gap: 0.4rem; margin-top: 0.3rem }
 .quay .name { flex-direction: column; line-height: 1.15 }
-.quay footer { position: sticky; bottom: 0; display: grid; grid-template-columns: 1fr auto; align-items: center; gap: 0.1rem 0.6rem; margin-top: auto; padding: 0.4rem 0 0.6rem; border-top: 1px solid var(--border); background: var(--background) }
+.quay footer { position: sticky; bottom: 0; display: grid; grid-template-columns: 1fr auto; align-items: center; gap: 0.1rem 0.6rem; margin-top: auto; padding: 0.4rem 0 0.6rem; border-top: 1px solid var(--border); background: var(--background); box-shadow: -2px 0 var(--background) }
 .quay .instruments { display: flex; justify-content: space-between }
 .remark { grid-column: 1 / -1; font-size: 0.8rem }
-.purses { display: grid; gap: 0.15rem; margin: 0; padding: 0.5rem 0.6rem; border-radius: 0.8rem; background: var(--card); font-size: 0.875rem; list-style: none }
-.purses li { display: grid; grid-template-columns: 4rem 3.6rem 1fr; align-items: baseline; gap: 0.4rem; margin: 0 }
-.purses b { text-align: right; font-variant-numeric: tabular-nums }
-.purses i { color: var(--muted-foreground); font-size: 0.8rem; line-height: 1.2 }
+.purses, .loads { display: grid; gap: 0.15rem; margin: 0; padding: 0.3rem 0.6rem; border-radius: 0.6rem; background: var(--card); font-size: 0.875rem; list-style: none }
+.purses { grid-template-columns: repeat(4, 1fr) }
+.purses li { display: grid; margin: 0; line-height: 1.25 }
+.loads li { display: grid; grid-template-columns: 4.2rem 1fr; align-items: baseline; margin: 0 }
+.loads i { color: var(--muted-foreground); font-size: 0.8rem; line-height: 1.2 }
 .stepper { display: flex; align-items: center; margin-left: 0.3rem }
 .stepper output { width: 1.5rem; font-weight: 600; text-align: center }
 .stepper button { scroll-margin-bottom: 9rem }
@@ -181,7 +182,6 @@ aside h2 { font-size: 1.15rem }
 
 @media (max-aspect-ratio: 1) {
   .title { grid-template: 46dvh auto / minmax(0, 1fr) }
-  .title section { padding: 1.2rem }
   .voyage { grid-template: minmax(16rem, calc(100dvh - 16rem)) auto / minmax(0, 1fr); height: auto }
   .quay { grid-template-rows: min(67vw, 40dvh) auto }
   .quay aside { overflow: visible }
@@ -191,6 +191,9 @@ aside h2 { font-size: 1.15rem }
 /* On a phone the helm closes up, which leaves three lines beneath it for the news, off the bay. */
 @media (max-aspect-ratio: 1), (max-height: 37.5rem) {
   aside { gap: 0.35rem; padding: 0.35rem 0.8rem }
+  aside h1 { font-size: 1rem; white-space: nowrap }
+  [role="timer"] { font-size: 1.25rem }
+  .title section { padding: 1.2rem }
   .helm { gap: 0.3rem 0.6rem; padding: 0.45rem 0.8rem }
   .toasts { --toasts-inset: auto 0 0 auto; gap: 0; width: 19.5rem; max-width: none; padding: 0 }
   .toasts > * { gap: 0 }

@@ -269,6 +269,19 @@ test "on a phone of any shape, the news of three landings is in sight, off the b
   }
 }
 
+test "the longest evening number still leaves room for that news under the helm" {
+  tab = open_blank_tab()
+  tab.add_touch_screen()
+  tab.resize(320, 568)
+  tab.visit("/")
+  tab.type("Evening", "999999")
+  tab.tap("Put to sea")
+  wear = tab.bounding_box("Wear round")
+
+  // Each of the three lines is 16 pixels high.
+  expect wear.y + wear.height <= 568.0 - 48.0 and not tab.overflows_horizontally(css("aside"))
+}
+
 test "on the smallest upright phone, the lessons leave the pause's last button in view" {
   tab = under_way()
   tab.resize(320, 568)

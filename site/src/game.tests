@@ -46,7 +46,7 @@ test "two kingfish and two tuna fill four orders, and every boat's cost and purs
 
   tab.click("Next evening")
   expect text_of(tab, "h1") == "Evening 2" and purses(tab) == "98,000|65,000|66,000|33,000"
-  expect tab.texts(css(".purses i"))[1..] == [
+  expect tab.texts(css(".loads i")) == [
     "2 kingfish, 1 tuna, 1 octopus",
     "2 lobster, 1 tuna, 1 octopus, 1 snapper",
     "1 lobster, 1 kingfish, 1 octopus",
@@ -82,7 +82,7 @@ test "a boat that has run out of money still sails all five evenings, and there'
   forfeit(tab)
   for (day, cost) in [(2, "10,000"), (3, "0"), (4, "0"), (5, "0")] {
     tab.click("Next evening")
-    expect text_of(tab, "#day") == "Day {day} of 5, with {cost}"
+    expect text_of(tab, "#day") == "Day {day} of 5" and purses(tab).starts_with("{cost}|")
     kind = tab.texts(css("li:not(.lacking) .name b"))[0].lower_ascii()
     load(tab, "snapper snapper {kind}")
     expect text_of(tab, ".refusal").contains("only")

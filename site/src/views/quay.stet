@@ -9,7 +9,7 @@ import ../rules/market { Fish }
 import ../rules/week { Week, days }
 import ../rules/weight
 import ./bay_view { Bay }
-import ./market_board { Dot, MarketBoard }
+import ./market_board { BoatName, Dot, MarketBoard }
 import ./save_trouble { SaveTrouble }
 
 live hold = game.tonight.entrant(player).hold
@@ -53,14 +53,13 @@ pub view Quay(week: Week) {
       <header>
         <div>
           <h1 tabindex="-1" autofocus>"Evening {game.tonight.evening.number}"</h1>
-          <p class="hint" id="day">
-            "Day {week.results.size + 1} of {days}, with {purse.with_commas()}"
-          </p>
+          <p class="hint" id="day">"Day {week.results.size + 1} of {days}"</p>
         </div>
         <p role="timer" aria-label="Time of day">{clock.time_of_day(game.tonight.tick)}</p>
         <button on.click={game.go_ashore()}>"Menu"</button>
       </header>
       <SaveTrouble/>
+      <Purses week={week}/>
       <MarketBoard kinds={week.kinds(player)} lacking="not caught">
         view controls(fish) {
           <span class="stepper">
@@ -74,7 +73,7 @@ pub view Quay(week: Week) {
           </span>
         }
       </MarketBoard>
-      <Purses week={week}/>
+      <RivalsLoads/>
       <footer>
         <Reckoning purse={purse}/>
         if not @refused.is_empty() {
@@ -85,7 +84,7 @@ pub view Quay(week: Week) {
           <p class="remark">"Add baskets with +, at {loading.basket_price.with_commas()} each."</p>
         }
         <p class="hint" id="warning">
-          "Once you cast off, leaving or reloading before you land is giving up."
+          "Leaving or reloading before you land is giving up, and loses your load."
         </p>
         <button class="primary" aria-describedby="warning" on.click={cast_off()}>"Cast off"</button>
       </footer>
@@ -94,19 +93,22 @@ pub view Quay(week: Week) {
 }
 
 view Purses(week: Week) {
-  <ul class="purses" aria-label="Purses and loads">
+  <ul class="purses" aria-label="Purses">
     for sailors in Crew.all {
       <li>
-        <span><Dot sailors={sailors}/>" {sailors.title}"</span>
+        <span>
+          <Dot sailors={sailors}/>" {if sailors == player { "You" } else { sailors.title }}"
+        </span>
         <b>{week.purse(sailors).with_commas()}</b>
-        <i>
-          if sailors == player {
-            "your purse"
-          } else {
-            "{listed(game.tonight.entrant(sailors).hold)}"
-          }
-        </i>
       </li>
+    }
+  </ul>
+}
+
+view RivalsLoads() {
+  <ul class="loads" aria-label="The rivals' loads">
+    for rival in Crew.all.filter(sailors => sailors != player) {
+      <li><BoatName sailors={rival}/><i>{listed(game.tonight.entrant(rival).hold)}</i></li>
     }
   </ul>
 }

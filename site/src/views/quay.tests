@@ -12,7 +12,7 @@ test "the first loading shows the bay at 17:30, the orders, every purse and the 
   expect text_of(tab, "h1") == "Evening 1" and text_of(tab, "[role=timer]") == "17:30"
   expect tab.count(css(".order")) == 12 and text_of(tab, ".lacking b") == "Lobster"
   expect text_of(tab, ".purses b") == "30,000|30,000|30,000|30,000"
-  expect tab.texts(css(".purses i"))[1..] == [
+  expect tab.texts(css(".loads i")) == [
     "2 lobster, 1 kingfish, 1 octopus, 1 snapper",
     "1 lobster, 1 kingfish, 1 tuna, 1 snapper",
     "1 lobster, 1 tuna, 1 octopus",
@@ -51,7 +51,7 @@ test "each choice shows its cost, speed and depth, and a refused one says why" {
 test "a reload before casting off costs nothing, and offers the same evening" {
   tab = at_the_quay()
   load(tab, "tuna tuna")
-  expect tab.is_visible("Once you cast off, leaving or reloading before you land is giving up.")
+  expect tab.is_visible("Leaving or reloading before you land is giving up, and loses your load.")
   tab.reload()
   expect text_of(tab, "#kept") == "Evening 1 is next, day 1 of 5. Your purse has 30,000 shillings."
   tab.click("Continue the week")

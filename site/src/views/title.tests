@@ -53,4 +53,8 @@ test "the first screen fits a phone" {
   tab.resize(360, 740)
   expect not tab.overflows_horizontally(css("html"))
   expect tab.bounding_box("Put to sea").y < 690.0
+  for (width, height) in [(320, 568), (568, 320)] {
+    tab.resize(width, height)
+    expect not tab.overflows_horizontally(css("html, .chooser, .chooser button"))
+  }
 }
