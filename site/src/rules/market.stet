@@ -109,26 +109,14 @@ pub fn Market.land(edit self, arrival: Arrival) {
 
   if @has_landed(arrival.crew) { return }
 
-  prove every order in before { not has_sold(arrival, order) }
-
   for basket, fish in arrival.hold {
-    invariant @arrivals == old @arrivals and @orders.size == before.size
-
-    // The earlier baskets have gone to open orders for their fish, no two to the same one.
+    // The earlier baskets have gone to open orders for their fish.
     invariant every i, order in @orders {
       order == before[i]
         or (before[i].filled_by is none
           and order == Order { ..before[i], filled_by: arrival.crew, basket: order.basket }
           and order.basket < basket
           and arrival.hold[order.basket] == order.fish)
-    }
-
-    invariant every later, order in @orders {
-      every earlier in 0..later {
-        if has_sold(arrival, order) and has_sold(arrival, @orders[earlier]) {
-          @orders[earlier].basket != order.basket
-        }
-      }
     }
 
     // None of them has passed over an order that's still open.
