@@ -75,6 +75,17 @@ test "giving up loses the load and its cost, and there's no starting over" {
   expect purses(tab) == "10,000|81,000|116,000|47,000"
 }
 
+test "a boat that's still out at 21:00 loses its load and what it paid" {
+  set_time_limit(400s)
+  tab = at_the_quay()
+  cast_off_with(tab, pairs)
+  tab.resize(800, 640)
+  wait(211s)
+  expect text_of(tab, "h1") == "Still at sea" and text_of(tab, "#chart-time") == "21:00"
+  expect text_of(tab, "#purse") == "Your load cost 20,000, and your purse now has 10,000."
+  expect continued(tab) == after_giving_up
+}
+
 test "a boat that has run out of money still sails all five evenings, and there's no sixth" {
   set_time_limit(400s)
   tab = at_the_quay()
@@ -155,6 +166,7 @@ test "if a second tab goes on while the first is at sea, its result stands" {
   set_time_limit(120s)
   tab = at_the_quay()
   cast_off_with(tab, pairs)
+  if each(false, true) { tab.press("p") }
   other = another_tab()
   expect other.has_text(css("#at-sea"), "another tab") and tab.is_visible("Wear round")
   other.click("Continue the week")
