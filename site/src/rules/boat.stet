@@ -2,6 +2,7 @@
 import ./bay
 import ./clock { minutes_per_tick }
 import ./geometry { Bearing, Vector, bearing, toward, turn }
+import ./oars { Oars, Refusal }
 import ./sail { Sheet, Side }
 import ./weight { Baskets }
 import ./wind { Wind }
@@ -26,7 +27,7 @@ pub type Knots = F64 where 0.0 <= it <= 20.0
 pub type Rig = set | bearing_away | swinging(ticks_done: Int)
 
 // All that a skipper can ask of a boat.
-pub data Helm { course: Bearing, sheet: Sheet, wears: Bool = false }
+pub data Helm { course: Bearing, sheet: Sheet, wears: Bool = false, rows: Bool = false }
 
 pub type Boat {
   pub readonly place: Vector,
@@ -37,6 +38,7 @@ pub type Boat {
   pub readonly baskets: Baskets,
   pub readonly rig: Rig = :set,
   pub readonly is_aground: Bool = false,
+  pub readonly oars: Oars = Oars(),
 }
 
 // A boat that's just getting under way, with its sail set for the wind.
@@ -61,9 +63,32 @@ pub fn Boat.best_speed(self, off_wind: F64, wind_knots: F64) -> F64 {
 pub fn Boat.wind_angle(self, wind: Wind) -> F64 { turn(@heading, wind.from) }
 pub fn Boat.off_wind(self, wind: Wind) -> F64 { @wind_angle(wind).abs() }
 
+// The speed in knots that the sail alone would settle it at, as that's set now.
+fn Boat.sail_speed(self, wind: Wind) -> F64 {
+  angle = @wind_angle(wind)
+  pull = sail.trim_pull(@sheet, angle.abs()) * sail.side_pull(@side, angle)
+  @best_speed(angle.abs(), wind.knots) * pull
+}
+
+// Why an order to row would start nothing just now, or none if it would start a spell.
+pub fn Boat.refusal_to_row(self, wind: Wind, tide: F64) -> Refusal? {
+  if @oars.are_out() { return :under_way }
+  if @oars.spells_left() == 0 { return :none_left }
+
+  rowed = @moved(@rowed_knots(wind), tide).1
+  if rowed > @knots and rowed > @moved(@sailed_knots(wind), tide).1 { return none }
+
+  if @knots >= oars.knots { return :already_faster }
+  if @is_aground { return :aground }
+  if @off_wind(wind) <= sail.no_go { return :in_irons }
+  if @rig is :swinging(_) { return :swinging }
+
+  if rowed == 0.0 { :blocked } else { :sail_is_faster }
+}
+
 // The boat as it is one tick later.
 pub fn Boat.sailed(self, helm: Helm, wind: Wind, tide: F64) -> Boat {
-  // No boat gains speed pointing straight upwind, or anywhere near it.
+  // No boat gains speed pointing straight upwind, or anywhere near it, even under oars.
   claim if @heading == wind.from { result.knots <= @knots }
   claim if @off_wind(wind) <= sail.no_go { result.knots <= @knots }
 
@@ -101,7 +126,9 @@ pub fn Boat.sailed(self, helm: Helm, wind: Wind, tide: F64) -> Boat {
   claim result.baskets == @baskets
 
   (rig, side) = @next_rig(helm, wind)
-  (place, knots, is_aground) = @moved(@next_knots(wind), tide)
+  is_rowed = @oars.are_out() or (helm.rows and @refusal_to_row(wind, tide) is none)
+  free_knots = if is_rowed { @rowed_knots(wind) } else { @sailed_knots(wind) }
+  (place, knots, is_aground) = @moved(free_knots, tide)
   Boat {
     place,
     heading: @turned_toward(if @rig == :set { helm.course } else { wind.downwind() }),
@@ -111,6 +138,7 @@ pub fn Boat.sailed(self, helm: Helm, wind: Wind, tide: F64) -> Boat {
     baskets: @baskets,
     rig,
     is_aground,
+    oars: if is_rowed { @oars.pulled() } else { @oars },
   }
 }
 
@@ -135,16 +163,28 @@ fn Boat.next_sheet(self, helm: Helm) -> Sheet {
   sail.sheet(@sheet + (helm.sheet - @sheet).clamp(-most, most))
 }
 
-fn Boat.next_knots(self, wind: Wind) -> Knots {
+// The next tick's speed under sail alone.
+fn Boat.sailed_knots(self, wind: Wind) -> Knots {
   claim if @off_wind(wind) <= sail.no_go or @rig is :swinging(_) { result <= @knots }
 
-  angle = @wind_angle(wind)
-  if angle.abs() <= sail.no_go { return slowed(@knots, 1.7) }
+  if @off_wind(wind) <= sail.no_go { return slowed(@knots, 1.7) }
   if @rig is :swinging(_) { return slowed(@knots, 0.25) }
 
-  pull = sail.trim_pull(@sheet, angle.abs()) * sail.side_pull(@side, angle)
-  settled = @best_speed(angle.abs(), wind.knots) * pull
+  @settling_at(@sail_speed(wind))
+}
 
+// Where no boat may gain speed, the oars only keep the way that it has, up to their own speed.
+fn Boat.rowed_knots(self, wind: Wind) -> Knots {
+  claim if @off_wind(wind) <= sail.no_go or @rig is :swinging(_) { result <= @knots }
+
+  if @off_wind(wind) <= sail.no_go or @rig is :swinging(_) {
+    return max(@sailed_knots(wind), min(@knots, oars.knots))
+  }
+
+  @settling_at(max(@sail_speed(wind), oars.knots))
+}
+
+fn Boat.settling_at(self, settled: F64) -> Knots {
   // A laden hull carries its way, so it's slower to lose speed than to gather it.
   rate = if settled > @knots { 0.7 } else { 0.35 }
   Knots.of(geometry.blend(@knots, settled, rate * minutes_per_tick)) else @knots

@@ -148,3 +148,28 @@ test "water that's 0.72 m deep drags a boat with five or six baskets, and no oth
     not later.is_aground and later.knots > 5.0
   }
 }
+
+// These places were recorded before there were oars. The way there has light air, a turn through
+// the wind, a wear and a grounding.
+test "a boat that isn't rowed ends a long passage just where it always has" {
+  (baskets, end) = each(
+    (2, "186.501930199 567.811791092 1132"),
+    (4, "186.836824815 568.457362176 1078"),
+    (6, "187.150444950 569.065356604 1014"),
+  )
+  expect passage(baskets) == end
+}
+
+fn passage(baskets: Baskets) -> Text {
+  light = Wind { from: 0.0, knots: 4.0 }
+  var boat = Boat(at(60.0, 575.0), 90.0, light, baskets: baskets), touches = 0
+  for course in [bearing(60.0), 10.0, 300.0, 120.0, 90.0, 90.0, 200.0, 100.0] {
+    for tick in 0..400 {
+      helm = Helm { course, sheet: 0.4, wears: course == 200.0 and tick == 0 }
+      boat = boat.sailed(helm, light, 2.0)
+      if boat.is_aground { touches += 1 }
+    }
+  }
+
+  "{boat.place.x.to_fixed(9)} {boat.place.y.to_fixed(9)} {touches}"
+}
