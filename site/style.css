@@ -66,12 +66,12 @@ aside { display: flex; flex-direction: column; gap: 0.9rem; padding: 1rem; overf
 aside > header { display: flex; align-items: center; gap: 0.5rem }
 aside h1 { font-size: 1.35rem }
 aside h2 { font-size: 1.15rem }
-#grills, .yard, .hint { color: var(--muted-foreground); font-size: 0.8rem }
+#grills, #spells, .yard, .hint { color: var(--muted-foreground); font-size: 0.8rem }
 [role="timer"] { margin-left: auto; font-size: 1.5rem; font-variant-numeric: tabular-nums }
 
 .helm {
   display: grid;
-  grid-template-columns: 1fr 6.2rem;
+  grid-template-columns: 3fr 2fr;
   align-items: center;
   gap: 0.6rem;
   padding: 0.8rem;
@@ -81,7 +81,9 @@ aside h2 { font-size: 1.15rem }
 .instruments { grid-column: 1 / -1; display: grid; grid-template-columns: repeat(4, 1fr); gap: 0 }
 .instruments dt { color: var(--muted-foreground); font-size: 0.75rem; font-weight: 400 }
 .instruments dd { font-size: 1rem; font-weight: 600; font-variant-numeric: tabular-nums }
-.yard { text-align: right }
+.yard, #spells { margin-top: -0.3rem; text-align: center }
+#spells { color: var(--foreground) }
+.helm .rowing { box-shadow: inset 0 0 0 2px #ffc94d; color: #ffc94d }
 
 /* The slider's own track is hidden, so that the one with the green band shows through. */
 .trim { grid-column: 1 / -1; position: relative }
@@ -126,8 +128,11 @@ aside h2 { font-size: 1.15rem }
 .lessons svg { flex: none; width: 1.3rem; height: 1.3rem; margin-top: 0.1rem }
 .lessons svg, .lessons b { color: #ffc94d }
 
-@media (max-height: 37.5rem) {
-  dialog .lessons { gap: 0.4rem; margin: 0.6rem 0; font-size: 0.8rem }
+.pause-heading { display: flex; align-items: baseline; justify-content: space-between; font-size: 0.8rem }
+
+@media (max-height: 42rem) {
+  dialog:has(.lessons) { padding: 0.8rem }
+  dialog .lessons { gap: 0.4rem; margin: 0.6rem 0; font-size: 0.8rem; line-height: 1.3 }
 }
 
 /* Loading. The cost, any refusal and the way out stay in view while the orders scroll. */
@@ -194,7 +199,11 @@ aside h2 { font-size: 1.15rem }
   aside h1 { font-size: 1rem; white-space: nowrap }
   [role="timer"] { font-size: 1.25rem }
   .title section { padding: 1.2rem }
-  .helm { gap: 0.3rem 0.6rem; padding: 0.45rem 0.8rem }
+  .helm { grid-template-columns: 5fr 3fr 6.2rem; gap: 0 0.4rem; padding: 0.45rem 0.8rem }
+  .helm .trim { margin-block: 0.3rem }
+  .helm button { grid-row: span 2; padding-inline: 0; white-space: nowrap }
+  .helm button svg { display: none }
+  .yard, #spells { margin: 0; line-height: 1rem; text-align: right }
   .toasts { --toasts-inset: auto 0 0 auto; gap: 0; width: 19.5rem; max-width: none; padding: 0 }
   .toasts > * { gap: 0 }
   .toast {

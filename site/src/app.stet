@@ -82,7 +82,7 @@ view Callout() {
       match game.phase {
         :ready => "Yours is the gold dhow. Race her to the ring at the jetty."
         :hurrying => "The other boats are coming in…"
-        else => "{game.mate.words}"
+        else => "{game.reply?.why.words else game.mate.words}"
       }
     </p>
     if game.phase == :ready {

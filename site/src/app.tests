@@ -237,7 +237,7 @@ test "on a small screen of any shape, every control is in view and clear of the 
     tab.resize(width, height)
     wait(250ms)
     callout = tab.bounding_box(css(".callout"))
-    for control in ["Show the whole bay", "Sound", "Pause", "Sheet", "Wear round"] {
+    for control in ["Show the whole bay", "Sound", "Pause", "Sheet", "Wear round", "Row"] {
       box = tab.bounding_box(control)
       expect box.x + box.width <= F64(width) and box.y + box.height <= F64(height)
       expect not box.overlaps(callout)

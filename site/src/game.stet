@@ -3,7 +3,7 @@ import browser
 import page
 import widgets/toasts
 import ./records { Landing }
-import ./rules/advice
+import ./rules/advice { Reply }
 import ./rules/boat { Helm }
 import ./rules/clock
 import ./rules/crew { player }
@@ -30,6 +30,9 @@ pub var this_week: Week? = none
 // Whether this tab was sent to the first screen because another had changed the week.
 pub var was_overtaken = false
 
+// The mate's answer to an order to row that started nothing, for as long as it's shown.
+pub var reply: Reply? = none
+
 pub live dhow = @tonight.entrant(player).boat
 pub live breeze = @tonight.signs(@dhow).pennant.wind
 pub live mate = advice.for_boat(@dhow, @breeze, @tonight.tide())
@@ -45,6 +48,7 @@ pub fn prepare(number: Int) {
 fn line_up(take start: Race) {
   @tonight = start
   @hands = Tiller(@tonight.entrant(player).helm)
+  @reply = none
 }
 
 pub fn start_week(first: EveningNumber, in_place_of: Week?) {
@@ -147,6 +151,12 @@ pub fn set_sheet(share: F64) { @hands.set_sheet(share) }
 pub fn steer_for(place: Vector) { @hands.steer_for(@dhow, place) }
 pub fn wear_round() { @hands.order_wear(@dhow, @breeze) }
 
+pub fn row() {
+  refusal = @dhow.refusal_to_row(@breeze, @tonight.tide())
+  @reply = refusal.map(why => Reply(why, @mate, @tonight.tick))
+  if refusal is none { @hands.order_rowing() }
+}
+
 fn advance() {
   landed_before = @tonight.market.arrivals.size
 
@@ -158,6 +168,7 @@ fn advance() {
   }
 
   @tonight.advance(helm)
+  if @reply is some(said) and not said.still_stands(@mate, @tonight.tick) { @reply = none }
   for arrival in copy @tonight.market.arrivals[landed_before..] { welcome(arrival) }
   if @is_sailing and @tonight.evening.grills.any(grill => grill.lit_at == @tonight.tick) {
     sound.grill_lit(@tonight.lit_grills().size)

@@ -3,12 +3,13 @@ import widgets/shortcuts { Command }
 import ./game
 import ./rules/tiller { Key }
 
-pub type Action = wear | pause
+pub type Action = wear | row | pause
 
 const pause_key = "p"
 
 pub const commands: List<Command<Action>> = [
   Command { id: Action.wear, label: "Wear round", keys: "space" },
+  Command { id: Action.row, label: "Row", keys: "r" },
   Command { id: Action.pause, label: "Pause", keys: pause_key },
 ]
 
@@ -36,6 +37,7 @@ pub fn press(event: KeyEvent) {
   } else if @listener.press(event, commands) is some(chosen) and not event.repeat {
     match chosen {
       :wear => game.wear_round()
+      :row => game.row()
       :pause => game.pause()
     }
   }

@@ -1,7 +1,9 @@
 // What the mate calls out to the player: the most pressing thing that's wrong, if anything is.
 import ./bay
 import ./boat { Boat }
+import ./clock
 import ./geometry { toward }
+import ./oars { Refusal }
 import ./sail
 import ./wind { Wind }
 
@@ -32,6 +34,18 @@ pub fn for_boat(dhow: Boat, wind: Wind, tide: F64) -> Advice {
   if slack.abs() <= 1.5 * sail.sheet_tolerance { return :drawing }
 
   if slack > 0.0 { :too_loose } else { :too_tight }
+}
+
+// Why the crew didn't row. The mate says this for a while, in place of the usual advice.
+pub type Reply { pub readonly why: Refusal, in_place_of: Advice, said_at: Int }
+
+pub fn Reply.new(why: Refusal, in_place_of: Advice, tick: Int) -> Reply {
+  Reply { why, in_place_of, said_at: tick }
+}
+
+// A new danger can't wait for it.
+pub fn Reply.still_stands(self, latest: Advice, tick: Int) -> Bool {
+  tick < @said_at + 3 * clock.ticks_per_minute and (latest == @in_place_of or not latest.is_urgent)
 }
 
 // The beach beyond the landing is no danger, since the boat stops before it gets there.

@@ -29,3 +29,9 @@ test "the mate takes water that's 0.72 m deep for surf only with five or six bas
   dhow = Boat(at(700.0, 450.0), 90.0, abeam, baskets: baskets)
   expect for_boat(dhow, abeam, 0.72) == if baskets >= 5 { :surf_ahead } else { :drawing }
 }
+
+test "a reply lasts three minutes, and gives way only to a danger that's new" {
+  reply = Reply(:none_left, :backed, 600)
+  expect reply.still_stands(:backed, 779) and not reply.still_stands(:backed, 780)
+  expect reply.still_stands(:too_loose, 601) and not reply.still_stands(:surf_ahead, 601)
+}

@@ -46,6 +46,8 @@ pub fn Tiller.order_wear(edit self, dhow: Boat, wind: Wind) {
   if angle * dhow.side.sign() < 0.0 { @helm.course = bearing(wind.from + angle) }
 }
 
+pub fn Tiller.order_rowing(edit self) { @helm.rows = true }
+
 pub fn Tiller.next_helm(edit self, dhow: Boat) -> Helm {
   steering = @push(:to_starboard) - @push(:to_port)
 
@@ -56,7 +58,7 @@ pub fn Tiller.next_helm(edit self, dhow: Boat) -> Helm {
   }
 
   @set_sheet(@helm.sheet + (@push(:ease) - @push(:haul)) * boat.sheet_rate * minutes_per_tick)
-  replace(edit @helm, Helm { ..@helm, wears: false })
+  replace(edit @helm, Helm { ..@helm, wears: false, rows: false })
 }
 
 fn Tiller.push(self, control: Control) -> F64 {

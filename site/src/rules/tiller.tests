@@ -144,3 +144,17 @@ test "at any moment of a wear, a touch on a key only nudges the course that foll
 
   expect turn(promised, tiller.next_helm(dhow).course).is_near(nudge, 1e-9)
 }
+
+test "an order to row is given once, and a rehearsed wear allows for the rest of the spell" {
+  calm = Wind { from: 10.0, knots: 1.0 }
+  var tiller = steady(), dhow = Boat(at(700.0, 500.0), 70.0, calm)
+  unrowed = tiller.rehearse_wear(dhow, calm, 50.0, 0.0).path
+  tiller.order_rowing()
+  dhow = dhow.sailed(tiller.next_helm(dhow), calm, 50.0)
+  expect dhow.oars.are_out() and not tiller.helm.rows
+
+  path = tiller.rehearse_wear(dhow, calm, 50.0, 0.0).path
+  tiller.order_wear(dhow, calm)
+  for _ in 1..path.size { dhow = dhow.sailed(tiller.next_helm(dhow), calm, 50.0) }
+  expect dhow.place == path.last() and dhow.place.distance_to(unrowed[unrowed.size - 1]) > 15.0
+}

@@ -1,10 +1,11 @@
-// The instruments, the sheet and the order to wear round.
+// The instruments, the sheet, and the orders to wear round and to row.
 import icons { Icon }
 import ../game
 import ../rules/sail
 
 live wind_angle = game.dhow.wind_angle(game.breeze)
 live best_sheet = sail.best_sheet(@wind_angle.abs())
+pub live spells_left = "{game.dhow.oars.spells_left().with_noun("spell", "spells")} left"
 
 fn percent(share: F64) -> Int { (share * 100.0).round().to_int_clamped(0, 100) }
 
@@ -25,7 +26,17 @@ pub view HelmPanel() {
     >
       <Icon name={icons.refresh_cw}/>"Wear round"
     </button>
+    <button
+      class="oars"
+      class.rowing={game.dhow.oars.are_out()}
+      aria-describedby="spells"
+      disabled={not game.is_sailing}
+      on.click={game.row()}
+    >
+      <Icon name={icons.kayak}/>"Row"
+    </button>
     <p class="yard">"Sail to {game.dhow.side.name}"</p>
+    <p id="spells">{@spells_left}</p>
   </section>
 }
 

@@ -3,6 +3,7 @@ import icons { Icon }
 import widgets/dialog
 import ../game
 import ../keys
+import ./helm_panel
 
 pub view Lessons(has_week: Bool = false) {
   <ul class="lessons">
@@ -37,6 +38,13 @@ pub view Lessons(has_week: Bool = false) {
       </p>
     </li>
     <li>
+      <Icon name={icons.kayak}/>
+      <p>
+        <b>"Row"</b>
+        " with R or the button, for 4 knots in light air, but not into the wind. You have two spells of five minutes each evening."
+      </p>
+    </li>
+    <li>
       <Icon name={icons.anchor}/>
       <p><b>"Mind the ebb."</b>" Pale water is a shortcut until the white surf reaches it."</p>
     </li>
@@ -58,7 +66,8 @@ pub view Paused() {
     on.close={game.sail_on()}
     on.keydown={if keys.ends_pause(event) { game.sail_on() }}
   >
-    <h2>"Paused"</h2>
+    // On a phone, this lies over the helm's own count.
+    <div class="pause-heading"><h2>"Paused"</h2><p>"{helm_panel.spells_left} at the oars"</p></div>
     <Lessons/>
     <div class="row">
       <button class="primary" autofocus on.click={game.sail_on()}>"Sail on"</button>

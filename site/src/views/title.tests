@@ -42,9 +42,10 @@ test "starting another week asks first" {
   expect text_of(tab, "#kept").starts_with("Evening 7 is next")
 }
 
-test "the lessons say what a marker is, and what a week is" {
+test "the lessons say what a marker is, how to row, and what a week is" {
   tab = open_tab("/")
   expect tab.has_text(css(".lessons"), "A marker at the edge stands in for smoke")
+  expect tab.has_text(css(".lessons"), "Row with R or the button")
   expect tab.has_text(css(".lessons"), "A week is five evenings on one purse")
 }
 
