@@ -28,8 +28,9 @@ pub fn bounds(place: Vector) -> Rect {
   Rect { x: place.x - 66.0, y: place.y - 112.0, width: 132.0, height: 178.0 }
 }
 
-pub fn draw(pen: Pen, light: Light, dhow: Boat, wind: Wind, sailors: Crew) {
+pub fn draw(pen: Pen, light: Light, dhow: Boat, wind: Wind, sailors: Crew, has_oars_out: Bool) {
   draw_hull(pen, light, dhow, sailors.color)
+  if has_oars_out { draw_oars(pen, light, dhow) }
   paint.glow(pen, on_deck(dhow, -17.0, 0.0, 7.0), 30.0, 0xffc060, 0.6 * light.dusk)
   paint.line(
     pen,
@@ -58,6 +59,28 @@ fn draw_strake(pen: Pen, dhow: Boat, height: F64, size: F64, style: Str) {
     hull.map(point => on_deck(dhow, point.0 * size, point.1 * size, height)),
     style,
   )
+}
+
+// Each of the four oars, from the gunwale to the tip of its blade.
+fn oar_lines(dhow: Boat, seconds: F64) -> List<(Vector, Vector)> {
+  sweep = 8.0 * (seconds * 6.0).sin()
+  [(-13.0, -1.0), (-13.0, 1.0), (-2.0, -1.0), (-2.0, 1.0)].map(
+    ((forward, side)) => (
+      on_deck(dhow, forward, 6.0 * side, 5.0),
+      on_deck(dhow, forward - 3.0 + sweep, 30.0 * side, 0.0),
+    )
+  )
+}
+
+// The blades are wet and bright, so that they still show after dark.
+const blade_color = "#f4dcae"
+
+fn draw_oars(pen: Pen, light: Light, dhow: Boat) {
+  for (gunwale, tip) in oar_lines(dhow, light.seconds) {
+    paint.disc(pen, tip, 4.5, "rgb(232 246 255 / 0.3)")
+    paint.line(pen, [gunwale, tip], light.falling_on(0xe0b070), 1.8)
+    paint.line(pen, [tip + (gunwale - tip) * 0.28, tip], blade_color, 4.0)
+  }
 }
 
 // The sail's angle from dead aft, in degrees to starboard, and how far its yard is from upright.

@@ -64,6 +64,32 @@ test "each boat's pennant and sail, and the player's instruments, show the wind 
   expect_true_instruments(lookout)
 }
 
+// A sail may hide the blades on its own side.
+fn blades_seen(lookout: Lookout, sailors: Crew) -> Int {
+  oar_lines(lookout.truth.entrant(sailors).boat, 0.0)
+    .count(((gunwale, tip)) => lookout.has_color(tip + (gunwale - tip) * 0.1, blade_color))
+}
+
+test "the player's oars come out with the order, and go in five minutes later" with test_tabs {
+  set_time_limit(120s)
+  var lookout = Lookout(1)
+  eased = Helm { ..lookout.truth.entrant(player).helm, sheet: 1.0 }
+  lookout.tab.type("Sheet", "100")
+  lookout.truth.advance(eased)
+  lookout.sail_until(10)
+  expect blades_seen(lookout, player) == 0
+
+  lookout.tab.press("r")
+  for rows in [true, false] { lookout.truth.advance(Helm { ..eased, rows }) }
+  for minute in [11, 14] {
+    lookout.pause_at(minute)
+    expect blades_seen(lookout, player) >= 2
+  }
+
+  lookout.pause_at(15)
+  expect blades_seen(lookout, player) == 0
+}
+
 // A rival's sail is pale, and so is its name. Neither passes for any of these colors.
 fn expect_own_boat_whole(lookout: Lookout) {
   own = lookout.truth.entrant(player)

@@ -33,6 +33,11 @@ pub fn draw(pen: Pen, race: Race, seconds: F64, has_marks: Bool = true) {
     identical(boat, race.entrant(sailors).boat) and is_true_wind(wind, race, boat.place)
   }
 
+  // Its oars are out just while it's at sea with a spell under way.
+  claim before dhow.draw(_, _, boat, _, sailors, has_oars_out) {
+    has_oars_out == (boat.oars.are_out() and not race.market.has_landed(sailors))
+  }
+
   claim before marks.draw_helm(_, entrant, wind) {
     identical(entrant, race.entrant(player)) and is_true_wind(wind, race, entrant.boat.place)
   }
@@ -61,7 +66,7 @@ pub fn draw(pen: Pen, race: Race, seconds: F64, has_marks: Bool = true) {
   }
 
   if has_helm { marks.draw_helm(pen, own, seen.pennant.wind) }
-  dhow.draw(pen, light, own.boat, seen.pennant.wind, player)
+  dhow.draw(pen, light, own.boat, seen.pennant.wind, player, race.is_rowing(player))
 }
 
 // The markers go over everything else, and leave the pen in their own units.
@@ -91,7 +96,7 @@ fn draw_rivals(pen: Pen, light: Light, race: Race) {
   farthest_first.sort_with((a, b) => race.entrant(a).boat.place.y < race.entrant(b).boat.place.y)
   for each_crew in farthest_first {
     boat = race.entrant(each_crew).boat
-    dhow.draw(pen, light, boat, race.signs(boat).pennant.wind, each_crew)
+    dhow.draw(pen, light, boat, race.signs(boat).pennant.wind, each_crew, race.is_rowing(each_crew))
   }
 }
 

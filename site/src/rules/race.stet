@@ -117,6 +117,11 @@ pub fn Race.lit_grills(self) -> List<Grill> {
   @evening.grills.filter(grill => grill.lit_at <= @tick)
 }
 
+// A boat that lands partway through a spell rows no more of it.
+pub fn Race.is_rowing(self, crew: Crew) -> Bool {
+  @entrant(crew).boat.oars.are_out() and not @market.has_landed(crew)
+}
+
 pub fn Race.is_over(self) -> Bool {
   spec are_all_done = every entrant in @entrants { is_at_jetty(entrant) or entrant.has_given_up }
   claim result == (@tick >= clock.closing_tick or are_all_done)

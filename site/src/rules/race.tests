@@ -63,6 +63,21 @@ test "of two boats that arrive together, the one that's further in sells first" 
   expect race.market.arrivals.map(arrival => arrival.crew) == [:bahati, :upepo]
 }
 
+test "a crew that lands partway through a spell stops rowing" {
+  var race = Race(Evening(1))
+  start = bay.landing + at(0.0, 75.0)
+  race.entrants[0].boat = Boat(start, 0.0, race.wind_at(start))
+
+  // The sail has to be hauled too tight before the oars are any help.
+  for tick in 0..=70 {
+    race.advance(Helm { course: 0.0, sheet: 0.0, rows: tick == 70 })
+  }
+
+  expect race.is_rowing(player)
+  for _ in 0..200 { race.advance(Helm { course: 0.0, sheet: 0.0 }) }
+  expect race.market.has_landed(player) and not race.is_rowing(player)
+}
+
 type UnitsOut = Int where 1 <= it <= 60
 type Ticks = Int where 0 <= it <= 300
 

@@ -1,6 +1,7 @@
 // The instruments, the sheet, and the orders to wear round and to row.
 import icons { Icon }
 import ../game
+import ../rules/crew { player }
 import ../rules/sail
 
 live wind_angle = game.dhow.wind_angle(game.breeze)
@@ -28,7 +29,7 @@ pub view HelmPanel() {
     </button>
     <button
       class="oars"
-      class.rowing={game.dhow.oars.are_out()}
+      class.rowing={game.tonight.is_rowing(player)}
       aria-describedby="spells"
       disabled={not game.is_sailing}
       on.click={game.row()}
