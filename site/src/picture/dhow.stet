@@ -61,13 +61,14 @@ fn draw_strake(pen: Pen, dhow: Boat, height: F64, size: F64, style: Str) {
   )
 }
 
-// Each of the four oars, from the gunwale to the tip of its blade.
+// Each of the four oars, from the gunwale to the tip of its blade. They reach past the boat's name,
+// which would otherwise hide the two that the sail doesn't.
 fn oar_lines(dhow: Boat, seconds: F64) -> List<(Vector, Vector)> {
-  sweep = 8.0 * (seconds * 6.0).sin()
+  sweep = 10.0 * (seconds * 6.0).sin()
   [(-13.0, -1.0), (-13.0, 1.0), (-2.0, -1.0), (-2.0, 1.0)].map(
     ((forward, side)) => (
       on_deck(dhow, forward, 6.0 * side, 5.0),
-      on_deck(dhow, forward - 3.0 + sweep, 30.0 * side, 0.0),
+      on_deck(dhow, forward - 3.0 + sweep, 44.0 * side, 0.0),
     )
   )
 }
@@ -79,7 +80,7 @@ fn draw_oars(pen: Pen, light: Light, dhow: Boat) {
   for (gunwale, tip) in oar_lines(dhow, light.seconds) {
     paint.disc(pen, tip, 4.5, "rgb(232 246 255 / 0.3)")
     paint.line(pen, [gunwale, tip], light.falling_on(0xe0b070), 1.8)
-    paint.line(pen, [tip + (gunwale - tip) * 0.28, tip], blade_color, 4.0)
+    paint.line(pen, [tip + (gunwale - tip) * 0.22, tip], blade_color, 4.0)
   }
 }
 

@@ -90,6 +90,15 @@ test "the player's oars come out with the order, and go in five minutes later" w
   expect blades_seen(lookout, player) == 0
 }
 
+test "a rival's oars show while its crew rows" with test_tabs {
+  set_time_limit(400s)
+  var lookout = Lookout(2)
+  lookout.sail_until(47)
+  expect not lookout.truth.is_rowing(:subira) and blades_seen(lookout, :subira) == 0
+  lookout.sail_until(49)
+  expect lookout.truth.is_rowing(:subira) and blades_seen(lookout, :subira) >= 2
+}
+
 // A rival's sail is pale, and so is its name. Neither passes for any of these colors.
 fn expect_own_boat_whole(lookout: Lookout) {
   own = lookout.truth.entrant(player)

@@ -159,7 +159,7 @@ fn Race.helm_for(self, entrant: Entrant, players_helm: Helm) -> Helm {
 
   if entrant.crew == player { return players_helm }
   if entrant.boat.rig != :set or not skipper.is_looking(entrant.crew, @tick) {
-    return Helm { ..entrant.helm, wears: false }
+    return Helm { ..entrant.helm, wears: false, rows: false }
   }
 
   skipper.choose_helm(entrant.crew, Outlook {

@@ -30,8 +30,27 @@ test "so does a rival with the lightest load or the heaviest" {
   expect race.entrants[1..].all(rival => rival.log.ticks_aground < 5 * 60)
 }
 
+// The race as the skippers would sail it if no crew heard an order to row.
+fn without_oars(number: Int) -> Race {
+  var race = Race(Evening(number))
+  while race.market.arrivals.size < 3 and not race.is_over() {
+    race.entrants = race.entrants.map(entrant => {
+      if race.market.has_landed(entrant.crew) { return entrant }
+
+      helm = Helm { ..race.helm_for(entrant, Helm { course: 180.0, sheet: 1.0 }), rows: false }
+      dhow = entrant.boat.sailed(helm, race.wind_at(entrant.boat.place), race.tide())
+      Entrant { ..entrant, boat: dhow, helm }
+    })
+
+    race.tick += 1
+    land_arrivals(edit race.market, race.entrants, race.tick)
+  }
+
+  race
+}
+
 // People compare their times and keep their bests, so these have to stay as they've always been.
-test "on a single evening, the rivals land at the same ticks as ever, and sell for the same" {
+test "rivals that don't row land at the same ticks as ever, and sell for the same" {
   (number, landings) = each(
     (1, "bahati 4953 106000, nyota 5074 74000, subira 5264 43000"),
     (2, "nyota 4842 94000, bahati 5499 76000, subira 5755 51000"),
@@ -39,9 +58,44 @@ test "on a single evening, the rivals land at the same ticks as ever, and sell f
     (9, "nyota 6739 101000, subira 7039 73000, bahati 7083 44000"),
     (12, "nyota 5599 104000, bahati 5683 75000, subira 8242 45000"),
   )
-  stalls = left_to_rivals(number).market
+  stalls = without_oars(number).market
   expect stalls.arrivals.map(it => "{it.crew.name} {it.tick} {stalls.takings(it.crew)}").join(", ")
     == landings
+}
+
+test "on evenings 1 to 40, each rival rows on some, and none starts a third spell" {
+  set_time_limit(240s)
+  var rowers = Set<Crew>()
+  for number in 1..=40 {
+    var race = Race(Evening(number)), spells = [0; 4], ticks = [0; 4]
+    race.give_up()
+    while not race.is_over() {
+      were_rowing = Crew.all.map(sailors => race.is_rowing(sailors))
+      race.advance(Helm { course: 180.0, sheet: 1.0 })
+      for i, sailors in Crew.all {
+        if race.is_rowing(sailors) and not were_rowing[i] { spells[i] += 1 }
+        if race.is_rowing(sailors) or were_rowing[i] { ticks[i] += 1 }
+      }
+    }
+
+    expect spells.all(count => count <= 2) and ticks.all(count => count <= 2 * 5 * 60)
+    for i, sailors in Crew.all {
+      if spells[i] > 0 { rowers.add(sailors) }
+    }
+  }
+
+  expect Crew.all.filter(sailors => rowers.has(sailors)) == [:nyota, :bahati, :subira]
+}
+
+test "over twenty evenings, rowing saves a rival more than half a minute on average" {
+  set_time_limit(240s)
+  var ticks_saved = 0
+  for number in 1..=20 {
+    ticks_saved += without_oars(number).market.arrivals.sum(arrival => arrival.tick)
+      - left_to_rivals(number).market.arrivals.sum(arrival => arrival.tick)
+  }
+
+  expect ticks_saved > 20 * 3 * 30
 }
 
 test "a boat lands at the tick when it reaches the jetty, and then stays there" {

@@ -55,6 +55,23 @@ test "leaving an evening at sea comes to the same as giving up, whenever that is
   expect left == watched
 }
 
+test "so it does in the middle of a rival's spell, or of the player's" {
+  rower = each(Crew.nyota, player)
+  var left = Week("a", 2)
+  left.cast_off([:snapper, :snapper])
+  var watched = copy left, race = Race(left.paid_for())
+  left.abandon()
+
+  while not race.is_rowing(rower) and not race.is_over() {
+    race.advance(Helm { course: 300.0, sheet: 1.0, rows: true })
+  }
+
+  expect race.is_rowing(rower)
+  race.play_out()
+  watched.settle(race)
+  expect left == watched
+}
+
 test "a boat that's still out at 21:00 loses its load and what it paid" {
   var week = at_sea_with(pairs), race = Week("a", 1).race_with(pairs)
   while not race.is_over() { race.advance(Helm { course: 180.0, sheet: 1.0 }) }
