@@ -178,6 +178,19 @@ aside h2 { font-size: 1.15rem }
 
 .week-end { display: grid; grid-template-columns: minmax(0, 60rem); place-content: center; gap: 0.8rem; min-height: 100dvh; padding: 1rem }
 
+/* Where eight columns won't fit, each boat has its place and purse on one line, and its evenings on the next. */
+@media (max-width: 58rem) {
+  .week-end { gap: 0.5rem; padding: 0.5rem 0.75rem }
+  .week-end h1 { font-size: clamp(1.4rem, 6vmin, 2.3rem) }
+  .week-end :is(table, thead, tbody) { display: block; width: 100%; min-width: 0 }
+  .week-end tr { display: grid; grid-template-columns: repeat(5, minmax(0, 1fr)); padding: 0.25rem 0; border-bottom: 1px solid var(--border) }
+  .week-end tr > :nth-child(n) { position: static; width: auto; min-width: 0; height: auto; padding: 0; border: 0; box-shadow: none; font-size: 0.75rem; white-space: normal }
+  .week-end tr > :nth-child(1) { grid-area: 1 / 1 / auto / 3 }
+  .week-end tr > :nth-child(2) { grid-area: 1 / 3 }
+  .week-end tr > :last-child { grid-area: 1 / 4 / auto / 6 }
+  .week-end tr > :is(:nth-child(-n + 2), :last-child) { font-size: 1rem; font-weight: 600 }
+}
+
 /* The boats start in the chart's bottom corners, so its buttons go over the land. */
 .chart .zoomable-buttons { inset: 0.4rem 0.4rem auto auto }
 

@@ -78,7 +78,12 @@ view Ranking(week: Week, rows: List<Placing>) {
     + [column("purse", "Purse", sortable: false, numeric: true)]
   live table = data_table.table(rows.map(line_for), line => line.boat.name, @columns)
 
-  <data_table.Table table={@table} label="The week's gains and losses" class="standings">
+  <data_table.Table
+    table={@table}
+    label="The week's gains and losses"
+    cards={false}
+    class="standings"
+  >
     view cell(line, field) {
       match field {
         "boat" => <BoatName sailors={line.boat}/>

@@ -1,4 +1,4 @@
-import test_tabs { css, open_tab }
+import test_tabs { css, open_blank_tab, open_tab }
 import ../helpers { text_of, week_text }
 
 with test_tabs
@@ -20,4 +20,29 @@ test "the week's table is ranked by purse, and equal purses share a place" {
 
   tab.resize(320, 568)
   expect not tab.overflows_horizontally(css("html, .standings"))
+}
+
+test "on a phone, the table opens with every place, purse and evening in view, and none overlaps" {
+  set_time_limit(120s)
+  (width, height) = each((390, 800), (320, 568), (568, 320))
+  tab = open_blank_tab()
+  tab.add_touch_screen()
+  tab.resize(width, height)
+  tab.visit("/")
+
+  // These give the longest headline, and figures as wide as any can be.
+  sales = List.filled(5, [130, 130, 140, 6])
+  tab.store(:unsent, "week", week_text(999_995, sales))
+  tab.tap("See the week's table")
+  expect text_of(tab, "h1") == "Joint second for the week"
+  expect text_of(tab, "tbody tr > :nth-child(2)") == "1|2|2|4"
+  expect text_of(tab, "tbody tr > :last-child") == "680,000|630,000|630,000|10,000"
+
+  cells = tab.bounding_boxes(css("tr > *"))
+  expect cells.size == 5 * 8 and not tab.overflows_horizontally(css("html, .standings, tr > *"))
+  for i, cell in cells {
+    expect cell.x >= 0.0 and cell.x + cell.width <= F64(width) and cell.width > 40.0
+    expect cell.y >= 0.0 and cell.y + cell.height <= F64(height) and cell.height > 12.0
+    expect not cells[..i].any(other => other.overlaps(cell))
+  }
 }
