@@ -72,6 +72,11 @@ fn Boat.sail_speed(self, wind: Wind) -> F64 {
 
 // Why an order to row would start nothing just now, or none if it would start a spell.
 pub fn Boat.refusal_to_row(self, wind: Wind, tide: F64) -> Refusal? {
+  // A crew with a spell to spare always rows if that would gain more speed than the sail.
+  spec with_oars = @moved(@rowed_knots(wind), tide).1
+  spec would_help = with_oars > @knots and with_oars > @moved(@sailed_knots(wind), tide).1
+  claim (result is none) == (@oars.ticks_rowed is 0 | 300 and would_help)
+
   if @oars.are_out() { return :under_way }
   if @oars.spells_left() == 0 { return :none_left }
 
@@ -124,6 +129,20 @@ pub fn Boat.sailed(self, helm: Helm, wind: Wind, tide: F64) -> Boat {
   claim if @rig != :set { result.heading == @turned_toward(wind.downwind()) }
 
   claim result.baskets == @baskets
+
+  // Each tick of rowing is counted. On any other, the boat is moved by its sail alone.
+  spec pulls = result.oars.ticks_rowed - @oars.ticks_rowed
+  spec under_sail = @moved(@sailed_knots(wind), tide)
+  claim pulls == 1
+    or (pulls == 0 and identical((result.place, result.knots, result.is_aground), under_sail))
+
+  // A spell can't be called off, and begins just when it's ordered and the mate doesn't refuse.
+  claim (pulls == 1) == (@oars.are_out() or (helm.rows and @refusal_to_row(wind, tide) is none))
+
+  // No spell is spent unless its first stroke gains speed, and more than the sail would have.
+  claim if pulls == 1 and not @oars.are_out() {
+    result.knots > @knots and result.knots > under_sail.1
+  }
 
   (rig, side) = @next_rig(helm, wind)
   is_rowed = @oars.are_out() or (helm.rows and @refusal_to_row(wind, tide) is none)

@@ -51,6 +51,12 @@ pub type Race {
   claim every method {
     identical(@evening, old @evening) and @market.follows_from(old @market)
   }
+  // Nothing gives a crew back any of its time at the oars.
+  claim every method {
+    every i, entrant in old @entrants {
+      @entrants[i].boat.oars.ticks_rowed >= entrant.boat.oars.ticks_rowed
+    }
+  }
   // Giving up is final.
   claim every method {
     if old @entrant(player).has_given_up { @entrant(player).has_given_up }
@@ -70,6 +76,7 @@ pub fn Race.new(evening: Evening) -> Race {
   claim identical(result.evening, evening) and result.tick == 0
   claim is_permutation(result.market.orders, evening.orders) and result.market.arrivals.is_empty()
   claim every entrant in result.entrants { not entrant.has_given_up }
+  claim every entrant in result.entrants { entrant.boat.oars.spells_left() == 2 }
 
   // Every boat sets off alike but for its load, pointing at the jetty and trimmed to its own
   // pennant.
