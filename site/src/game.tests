@@ -21,6 +21,7 @@ fn land_first(tab: BrowserTab) {
   sail_for(tab, 750.0, 340.0, 1)
   expect becomes_true(1s, () => tab.is_visible("The other boats are coming in…"))
   expect text_of(tab, ".order s") == "29,000|18,000|25,000|16,000"
+  expect text_of(tab, "#spells") == "2 spells left"
 }
 
 fn forfeit(tab: BrowserTab) {
