@@ -23,6 +23,36 @@ pub fn under_way() -> BrowserTab {
   tab
 }
 
+// The first screen, on a touch screen of this size.
+pub fn on_a_phone(width: Int = 390, height: Int = 800) -> BrowserTab {
+  tab = open_blank_tab()
+  tab.add_touch_screen()
+  tab.resize(width, height)
+  tab.visit("/")
+  tab.set_frame_rate(4)
+  tab
+}
+
+pub fn under_way_on_a_phone(width: Int = 390, height: Int = 800) -> BrowserTab {
+  tab = on_a_phone(width: width, height: height)
+  for button in ["Put to sea", "Cast off"] { tab.tap(button) }
+  tab
+}
+
+// A frame is a quarter of a minute, so this stops on the minute's first tick.
+pub fn sail_until(tab: BrowserTab, time: Str) {
+  while text_of(tab, "[role=timer]") < time { wait(250ms) }
+}
+
+pub fn ease_until_17_40(tab: BrowserTab) {
+  tab.type("Sheet", "100")
+  sail_until(tab, "17:40")
+}
+
+pub fn spells(tab: BrowserTab) -> Text { text_of(tab, "#spells") }
+pub fn mate(tab: BrowserTab) -> Text { text_of(tab, ".callout p") }
+pub fn is_rowing(tab: BrowserTab) -> Bool { tab.count(css(".rowing")) == 1 }
+
 pub fn text_of(tab: BrowserTab, selector: Str) -> Text { tab.texts(css(selector)).join("|") }
 
 pub fn column_of(tab: BrowserTab, number: Int) -> Text {

@@ -1,22 +1,8 @@
 // Rowing, through the page.
-import test_tabs { BrowserTab, becomes_true, css, open_blank_tab, wait }
-import ../helpers { at_the_quay, at_the_start, load, reading, text_of, the_bay, under_way }
+import test_tabs { BrowserTab, becomes_true, css, wait }
+import ../helpers { at_the_quay, at_the_start, ease_until_17_40, is_rowing, load, mate, reading, sail_until, spells, text_of, the_bay, under_way, under_way_on_a_phone }
 
 with test_tabs
-
-// A frame is a quarter of a minute, so this stops on the minute's first tick.
-fn sail_until(tab: BrowserTab, time: Str) {
-  while text_of(tab, "[role=timer]") < time { wait(250ms) }
-}
-
-fn ease_until_17_40(tab: BrowserTab) {
-  tab.type("Sheet", "100")
-  sail_until(tab, "17:40")
-}
-
-fn spells(tab: BrowserTab) -> Text { text_of(tab, "#spells") }
-fn mate(tab: BrowserTab) -> Text { text_of(tab, ".callout p") }
-fn is_rowing(tab: BrowserTab) -> Bool { tab.count(css(".rowing")) == 1 }
 
 fn expect_spell_to_end_at(tab: BrowserTab, last_minute: Str) {
   sail_until(tab, last_minute)
@@ -149,12 +135,7 @@ test "six baskets row as fast, for no money, and the week's next evening has two
 test "on a phone, Row, Wear round and the spells left are in view, off the bay and each other" {
   set_time_limit(120s)
   (width, height) = each((390, 800), (320, 568), (568, 320))
-  tab = open_blank_tab()
-  tab.add_touch_screen()
-  tab.resize(width, height)
-  tab.visit("/")
-  tab.set_frame_rate(4)
-  for button in ["Put to sea", "Cast off"] { tab.tap(button) }
+  tab = under_way_on_a_phone(width: width, height: height)
   boxes = tab.bounding_boxes(css(".bay, .helm button, .yard, #spells"))
   expect boxes.size == 5 and not tab.overflows_horizontally(css("html, .helm, .helm button"))
   for i, box in boxes {
