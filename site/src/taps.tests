@@ -1,7 +1,8 @@
 // Tapping buttons while other fingers are down.
-import test_tabs { BrowserTab, wait }
+import test_tabs { BrowserTab, css, wait }
 import ./helpers {
-  ease_until_17_40, is_rowing, mate, reading, spells, text_of, the_bay, under_way_on_a_phone,
+  ease_until_17_40, is_rowing, mate, on_a_phone, reading, spells, text_of, the_bay,
+  under_way_on_a_phone,
 }
 
 with test_tabs
@@ -14,6 +15,13 @@ fn touch(tab: BrowserTab, button: Str, finger: Int = 2) {
 fn tap(tab: BrowserTab, button: Str, finger: Int = 2) {
   touch(tab, button, finger: finger)
   tab.finger_up(finger: finger)
+}
+
+// Puts a finger on whatever is at a point of the window.
+fn touch_at(tab: BrowserTab, x: F64, y: F64, finger: Int = 1) {
+  top = css(if tab.is_visible("Paused") { "dialog" } else { "html" })
+  box = tab.bounding_box(top)
+  tab.finger_down(top, x - box.x, y - box.y, finger: finger)
 }
 
 fn crawling_with_a_finger_on_the_water() -> BrowserTab {
@@ -79,4 +87,115 @@ test "with a finger on the water, Pause and Sail on work, and it steers again on
   tab.finger_down(the_bay(), 20.0, 330.0)
   wait(2s)
   expect reading(tab, "off-wind") < held - 30.0
+}
+
+// Each button at sea and in a pause, with something that's on the page only once it has acted.
+const tour: List<(Text, Text)> = [
+  ("Cast off", ".oars:enabled"),
+  ("Sound", "[aria-label=Sound][aria-pressed=false]"),
+  ("Show the whole bay", ".zoom[aria-pressed=true]"),
+  ("Row", ".rowing"),
+  ("Wear round", ".wear:disabled"),
+  ("Pause", "dialog"),
+  ("Sail on", ".oars:enabled"),
+  ("Pause", "dialog"),
+  ("Start over", ".callout button"),
+  ("Cast off", ".oars:enabled"),
+  ("Pause", "dialog"),
+  ("Give up", ".voyage:not(:has(dialog)) .oars:disabled"),
+]
+
+type Meanwhile = rests | slides | leaves | joins | brushes
+
+// Taps a button while another finger does something at a point of the window.
+fn tap_in_company(tab: BrowserTab, button: Str, meanwhile: Meanwhile, x: F64, y: F64) {
+  if meanwhile is :rests | :slides | :leaves { touch_at(tab, x, y) }
+  touch(tab, button)
+  if meanwhile is :joins | :brushes { touch_at(tab, x, y) }
+  if meanwhile == :slides { tab.finger_move(button, 200.0, -60.0) }
+  if meanwhile is :leaves | :brushes { tab.finger_up() }
+  tab.finger_up(finger: 2)
+  if meanwhile is :rests | :slides | :joins { tab.finger_up() }
+}
+
+test "every button at sea or in a pause acts once, wherever another finger is and whatever it does" {
+  set_time_limit(300s)
+
+  // These are on the water, the slider and the orders, or on whatever a pause lays over them.
+  (x, y) = each((195.0, 120.0), (350.0, 668.0), (200.0, 790.0))
+  meanwhile: Meanwhile = each(:rests, :slides, :leaves, :joins, :brushes)
+  tab = on_a_phone()
+  tab.tap("Put to sea")
+  for (button, sign) in tour {
+    if button == "Row" { tab.type("Sheet", "100") }
+    expect tab.count(css(sign)) == 0
+    tap_in_company(tab, button, meanwhile, x, y)
+    wait(250ms)
+    expect tab.count(css(sign)) == 1
+  }
+}
+
+test "a finger that leaves a button presses nothing, even if it comes back, but one may roll on it" {
+  set_time_limit(120s)
+  tab = under_way_on_a_phone()
+  tab.type("Sheet", "100")
+  if each(false, true) { tab.finger_down(the_bay(), 195.0, 120.0) }
+
+  // Row is about 90 pixels by 44, and Wear round is just to its left.
+  for path in [[(45.0, 22.0), (-20.0, 22.0)], [(45.0, -30.0), (45.0, 22.0)]] {
+    touch(tab, "Row")
+    for (x, y) in path { tab.finger_move("Row", x, y, finger: 2) }
+    tab.finger_up(finger: 2)
+  }
+
+  touch(tab, "Row")
+  tab.cancel_touch()
+  wait(250ms)
+  expect spells(tab) == "2 spells left" and tab.is_enabled("Wear round")
+
+  tab.finger_down(the_bay(), 195.0, 120.0)
+  touch(tab, "Row")
+  tab.finger_move("Row", 70.0, 30.0, finger: 2)
+  tab.finger_up(finger: 2)
+  wait(250ms)
+  expect spells(tab) == "1 spell left"
+}
+
+test "fingers on two buttons at once each press their own, whichever lifts first" {
+  set_time_limit(120s)
+  tab = under_way_on_a_phone()
+  touch(tab, "Sound", finger: 1)
+  touch(tab, "Show the whole bay", finger: 2)
+  for finger in each([1, 2], [2, 1]) { tab.finger_up(finger: finger) }
+  expect tab.attribute("Sound", "aria-pressed") == "false"
+  expect tab.attribute("Show the whole bay", "aria-pressed") == "true"
+}
+
+test "the finger that was steering can lift during a pause without ending it" {
+  tab = under_way_on_a_phone()
+  tab.finger_down(the_bay(), 10.0, 250.0)
+  tap(tab, "Pause")
+  tab.finger_up()
+  wait(1s)
+  expect tab.is_visible("Paused")
+}
+
+test "a double tap on Pause doesn't give up, even in a window where Give up appears under it" {
+  set_time_limit(120s)
+  tab = under_way_on_a_phone(width: 360, height: 1080)
+  if each(false, true) { tab.finger_down(the_bay(), 195.0, 120.0) }
+  pause = tab.bounding_box("Pause")
+  for _ in 0..2 {
+    touch_at(tab, pause.x + 6.0, pause.y + 30.0, finger: 2)
+    tab.finger_up(finger: 2)
+    wait(200ms)
+  }
+
+  expect tab.is_visible("Paused") and tab.bounding_box("Give up").overlaps(pause)
+
+  // After a moment, a tap on the same spot is meant.
+  wait(500ms)
+  touch_at(tab, pause.x + 6.0, pause.y + 30.0, finger: 2)
+  tab.finger_up(finger: 2)
+  expect mate(tab) == "The other boats are coming in…"
 }
