@@ -24,6 +24,9 @@ main { color: var(--foreground); background: var(--background) }
 :where(.title, aside, .stage, .row, .closing, .toasts) button:not(.primary, .ghost, .plain, th *) { background: var(--muted) }
 h1, h2, h3, p, dl, dd { margin: 0 }
 
+/* A finger on a button can scroll, but can't be half of a pinch, which would end in a press. */
+button { touch-action: pan-x pan-y }
+
 /* The first screen. */
 .title { display: grid; grid-template-columns: minmax(0, 1fr) min(27rem, 55vw); min-height: 100dvh }
 .title section { display: grid; align-content: center; gap: 0.7rem; padding: 1.2rem 2.2rem }

@@ -8,6 +8,7 @@ import ./keys
 import ./rules/clock
 import ./rules/crew { player }
 import ./sound
+import ./taps
 import ./views/bay_view { Bay }
 import ./views/closing { Closing }
 import ./views/helm_panel { HelmPanel }
@@ -18,7 +19,7 @@ import ./views/title { Title }
 import ./views/week_table { WeekTable }
 
 view Page() {
-  <main class="dark" on.keydown={keys.press(event)} on.keyup={keys.release(event)}>
+  <main class="dark" on.mount={taps.listen()} on.keydown={keys.press(event)} on.keyup={keys.release(event)}>
     match game.phase {
       :title => <Title/>
       :loading => if game.this_week is some(week) { <Quay week={week}/> }
