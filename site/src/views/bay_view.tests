@@ -1,6 +1,7 @@
 // Steering with several fingers.
+import random
 import test_tabs { wait }
-import ../helpers { reading, the_bay, under_way_on_a_phone }
+import ../helpers { on_a_phone, reading, the_bay, under_way_on_a_phone }
 
 with test_tabs
 
@@ -29,4 +30,70 @@ test "when the first of two fingers lifts, the second goes on steering" {
   tab.finger_move(the_bay(), 370.0, 100.0, finger: 2)
   wait(3s)
   expect reading(tab, "off-wind").is_near(160.0, 5.0)
+}
+
+// A pixel of the water, and about how far off the wind it lies in a race's first minutes.
+table Spot | x: F64 | y: F64 | off_wind: F64 {
+  left     | 20.0   | 250.0  | 104.0
+  ahead    | 195.0  | 120.0  | 133.0
+  right    | 370.0  | 100.0  | 162.0
+}
+
+data Finger { number: Int, spot: Spot, is_let_go: Bool = false }
+
+test "however three fingers come, go and move, the boat is steered for the latest since a pause" {
+  set_time_limit(400s)
+  var dice = random.new(each(0..6)), down = List<Finger>(), course = 101.0
+  tab = under_way_on_a_phone()
+  for _ in 0..9 {
+    (number, spot) = (1 + dice.below(3), Spot.all[dice.below(3)])
+    match (down.find_where(finger => finger.number == number), dice.below(8)) {
+      (_, 0) => {
+        for _ in 0..2 { tab.press("p") }
+        for edit finger in down { finger.is_let_go = true }
+      }
+      (none, _) => {
+        tab.finger_down(the_bay(), spot.x, spot.y, finger: number)
+        down.push(Finger { number, spot })
+      }
+      (some(position), 1..=3) => {
+        tab.finger_move(the_bay(), spot.x, spot.y, finger: number)
+        down[position].spot = spot
+      }
+      (some(position), _) => {
+        tab.finger_up(finger: number)
+        down.remove(position)
+      }
+    }
+
+    if down.last_where(finger => not finger.is_let_go) is some(latest) {
+      course = latest.spot.off_wind
+    }
+
+    wait(1250ms)
+    expect reading(tab, "off-wind").is_near(course, 10.0)
+  }
+}
+
+test "a finger that's on the water at casting off steers from then on" {
+  tab = on_a_phone()
+  tab.tap("Put to sea")
+  tab.finger_down(the_bay(), Spot.right.x, Spot.right.y)
+  wait(1s)
+  expect reading(tab, "off-wind") == 101.0
+  tab.finger_down("Cast off", 20.0, 20.0, finger: 2)
+  tab.finger_up(finger: 2)
+  wait(2s)
+  expect reading(tab, "off-wind").is_near(Spot.right.off_wind, 10.0)
+}
+
+test "when the latest finger lifts, the one before it steers, though it hasn't moved" {
+  set_time_limit(120s)
+  tab = under_way_on_a_phone()
+  for i, spot in Spot.all { tab.finger_down(the_bay(), spot.x, spot.y, finger: i + 1) }
+  for i, spot in reverse Spot.all {
+    wait(1250ms)
+    expect reading(tab, "off-wind").is_near(spot.off_wind, 10.0)
+    tab.finger_up(finger: i + 1)
+  }
 }
