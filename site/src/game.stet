@@ -8,6 +8,7 @@ import ./rules/boat { Helm }
 import ./rules/clock
 import ./rules/crew { player }
 import ./rules/evening { Evening, EveningNumber }
+import ./rules/fingers { Fingers }
 import ./rules/geometry { Vector }
 import ./rules/loading
 import ./rules/market { Arrival, Fish }
@@ -23,6 +24,7 @@ pub type Phase = title | loading | ready | sailing | paused | hurrying | over | 
 pub var phase = Phase.title
 pub var tonight = Race(Evening(1))
 pub var hands = Tiller(@tonight.entrant(player).helm)
+pub var on_the_water = Fingers()
 
 // The week as this tab last saved it, or none on a single evening.
 pub var this_week: Week? = none
@@ -48,6 +50,7 @@ pub fn prepare(number: Int) {
 fn line_up(take start: Race) {
   @tonight = start
   @hands = Tiller(@tonight.entrant(player).helm)
+  @on_the_water = Fingers()
   @reply = none
 }
 
@@ -136,6 +139,7 @@ pub fn sail_on() { @phase = :sailing }
 
 pub fn pause() {
   @hands.release_all()
+  @on_the_water = Fingers()
   if @is_sailing { @phase = :paused }
 }
 
@@ -147,6 +151,9 @@ pub fn give_up() {
 
 pub fn hold(key: Key) { @hands.hold(key) }
 pub fn release(key: Key) { @hands.release(key) }
+pub fn put_finger(id: Int, pixel: Vector) { @on_the_water.put_down(id, pixel) }
+pub fn slide_finger(id: Int, pixel: Vector) { @on_the_water.slide(id, pixel) }
+pub fn lift_finger(id: Int) { @on_the_water.lift(id) }
 pub fn set_sheet(share: F64) { @hands.set_sheet(share) }
 pub fn steer_for(place: Vector) { @hands.steer_for(@dhow, place) }
 pub fn wear_round() { @hands.order_wear(@dhow, @breeze) }

@@ -11,8 +11,6 @@ import ../picture/paint
 import ../picture/scene
 import ../rules/geometry { Vector, at }
 
-// While a button or a finger is down, this is where it is, in pixels.
-var pointer: Vector? = none
 var is_cramped = false
 var shows_whole_bay = false
 
@@ -23,21 +21,29 @@ fn lens(size: Vector) -> Camera {
   camera.following(size, game.dhow.place)
 }
 
-fn point(event: PointerEvent) {
-  if not game.is_sailing { return }
+// A finger that's down before the start steers from casting off. The loading's picture takes none,
+// since it's gone by then, and wouldn't hear the finger lift.
+fn touch(event: PointerEvent) {
+  if event.button != 0 or game.phase is not :ready | :sailing { return }
 
-  @pointer = at(event.x, event.y)
-  follow_pointer(at(event.width, event.height))
+  game.put_finger(event.id, at(event.x, event.y))
+  steer(at(event.width, event.height))
 }
 
-fn follow_pointer(size: Vector) {
-  if @pointer is some(pixel) { game.steer_for(lens(size).place_at(pixel)) }
+fn slide(event: PointerEvent) {
+  game.slide_finger(event.id, at(event.x, event.y))
+  steer(at(event.width, event.height))
 }
 
-task drop_pointer {
-  restart on game.phase
+fn lift(event: PointerEvent) {
+  game.lift_finger(event.id)
+  steer(at(event.width, event.height))
+}
 
-  @pointer = none
+fn steer(size: Vector) {
+  if game.is_sailing and game.on_the_water.steering() is some(pixel) {
+    game.steer_for(lens(size).place_at(pixel))
+  }
 }
 
 // What hides parts of the picture, in its own pixels. The first is any that has scrolled off the
@@ -55,7 +61,7 @@ fn animate(canvas: HTMLCanvasElement) {
     seconds = await scene.next_frame()
     size = paint.size_of(canvas)
     @is_cramped = camera.is_cramped(size)
-    follow_pointer(size)
+    steer(size)
     sharpness = paint.sharpness()
     pen = paint.pen_for(canvas, lens(size), sharpness) else return
     scenery.draw(pen, lens(size), sharpness, game.tonight)
@@ -82,10 +88,10 @@ pub view Bay() {
     class="bay"
     role="img"
     aria-label="The bay"
-    on.pointerdown={if event.button == 0 { point(event) }}
-    on.pointermove={if @pointer is not none { point(event) }}
-    on.pointerup={@pointer = none}
-    on.pointercancel={@pointer = none}
+    on.pointerdown={touch(event)}
+    on.pointermove={slide(event)}
+    on.pointerup={lift(event)}
+    on.pointercancel={lift(event)}
     on.mount={await animate(element)}
   ></canvas>
   if @is_cramped and game.phase is not :loading | :ready {
