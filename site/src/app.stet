@@ -19,7 +19,12 @@ import ./views/title { Title }
 import ./views/week_table { WeekTable }
 
 view Page() {
-  <main class="dark" on.mount={taps.listen()} on.keydown={keys.press(event)} on.keyup={keys.release(event)}>
+  <main
+    class="dark"
+    on.mount={taps.listen()}
+    on.keydown={keys.press(event)}
+    on.keyup={keys.release(event)}
+  >
     match game.phase {
       :title => <Title/>
       :loading => if game.this_week is some(week) { <Quay week={week}/> }

@@ -245,7 +245,7 @@ test "on a small screen of any shape, every control is in view and clear of the 
   }
 }
 
-test "on a phone of any shape, the news of three landings is in sight, off the bay and the helm" {
+test "on a phone of any shape, the news of three landings is in sight, off the bay and all controls" {
   set_time_limit(300s)
   tab = open_blank_tab()
   tab.add_touch_screen()
@@ -266,6 +266,13 @@ test "on a phone of any shape, the news of three landings is in sight, off the b
       expect line.y >= 0.0 and line.y + line.height <= F64(height)
       expect kept_clear.filter(box => box.overlaps(line)) == []
     }
+
+    tab.press("p")
+    for box in tab.bounding_boxes(css("dialog button")) {
+      expect not news.any(line => line.overlaps(box))
+    }
+
+    tab.press("p")
   }
 }
 

@@ -1,6 +1,6 @@
 // The pause, on small screens.
 import test_tabs { BoundingBox, BrowserTab, css, wait }
-import ../helpers { load, on_a_phone, under_way_on_a_phone }
+import ../helpers { load, on_a_phone, under_way, under_way_on_a_phone }
 
 with test_tabs
 
@@ -44,4 +44,31 @@ test "so does a week's" {
   for (width, height) in phones {
     expect hidden_in_a_pause(tab, width, height, ["Sail on", "Give up"]) == []
   }
+}
+
+// These lie on each side of the heights at which the style sheet changes.
+const short_sides = [320, 344, 360, 412, 600, 601]
+const long_sides = [568, 600, 601, 672, 673, 740, 932]
+
+test "so does a pause in any window down to 320 by 568, either way up" {
+  set_time_limit(400s)
+  tab = if each(true, false) { under_way_on_a_phone() } else { under_way() }
+  for short in short_sides {
+    for long in long_sides {
+      for (width, height) in [(short, long), (long, short)] {
+        expect hidden_in_a_pause(tab, width, height, single_buttons) == []
+      }
+    }
+  }
+}
+
+test "lessons that don't fit can be scrolled to, and the count stays" {
+  tab = under_way_on_a_phone(width: 568, height: 320)
+  tab.tap("Pause")
+  wait(500ms)
+  (last, count) = (css(".lessons li:last-child"), tab.bounding_box(css(".pause-heading")))
+  tab.scroll_by(css(".lessons"), 0.0, 1000.0)
+  wait(500ms)
+  expect is_within(tab.bounding_box(last), tab.bounding_box(css(".lessons")))
+  expect tab.bounding_box(css(".pause-heading")) == count
 }
