@@ -131,7 +131,11 @@ aside h2 { font-size: 1.15rem }
 .lessons svg { flex: none; width: 1.3rem; height: 1.3rem; margin-top: 0.1rem }
 .lessons svg, .lessons b { color: #ffc94d }
 
-.pause-heading { display: flex; align-items: baseline; justify-content: space-between; font-size: 0.8rem }
+/* In a pause only the lessons scroll, so that the heading and the buttons are always in view.
+   Scrolling goes by whole pixels, and could cut off a fraction of the last line but for the padding. */
+dialog:has(.lessons) { display: flex; flex-direction: column }
+dialog .lessons { padding-bottom: 1px; overflow-y: auto }
+.pause-heading { display: flex; align-items: baseline; justify-content: space-between; margin: 0; font-size: 0.8rem }
 
 @media (max-height: 42rem) {
   dialog:has(.lessons) { padding: 0.8rem }
@@ -209,7 +213,7 @@ aside h2 { font-size: 1.15rem }
   .callout { font-size: 0.9rem }
 }
 
-/* On a phone the helm closes up, which leaves three lines beneath it for the news, off the bay. */
+/* On a phone the helm closes up, which leaves three lines beneath it for the news, off the bay and a pause's buttons. */
 @media (max-aspect-ratio: 1), (max-height: 37.5rem) {
   aside { gap: 0.35rem; padding: 0.35rem 0.8rem }
   aside h1 { font-size: 1rem; white-space: nowrap }
@@ -237,6 +241,7 @@ aside h2 { font-size: 1.15rem }
     pointer-events: none;
   }
   .toast button { display: none }
+  dialog:has(.lessons) { max-height: calc(100% - 4.5rem) }
 }
 
 @media (max-aspect-ratio: 1) {
