@@ -152,6 +152,17 @@ test "P ends a pause, but the browser's own shortcuts with P don't" {
   expect not tab.is_visible("Sail on")
 }
 
+test "Space that's still held from a wear doesn't end a pause, though a fresh press does" {
+  tab = under_way()
+  tab.key_down("space")
+  tab.click("Pause")
+  tab.key_repeat("space")
+  tab.key_up("space")
+  expect tab.is_visible("Sail on")
+  tab.press("space")
+  expect not tab.is_visible("Sail on")
+}
+
 test "leaving the tab pauses the race, which can then be started over" {
   tab = under_way()
   wait(2s)
