@@ -1,21 +1,19 @@
-// The keyboard.
-import widgets/shortcuts { Command }
+// The keyboard. Every key goes by its place on a US keyboard, which is its `code`, so that Shift and
+// other layouts make no difference.
 import ./game
 import ./rules/tiller { Key }
 
-pub type Action = wear | row | pause
+type Action = wear | row | pause
 
-const pause_key = "p"
+// These act once for each press.
+table action_at(code: Str) -> Action? {
+  "Space" => :wear
+  "KeyR"  => :row
+  "KeyP"  => :pause
+  else    => none
+}
 
-pub const commands: List<Command<Action>> = [
-  Command { id: Action.wear, label: "Wear round", keys: "space" },
-  Command { id: Action.row, label: "Row", keys: "r" },
-  Command { id: Action.pause, label: "Pause", keys: pause_key },
-]
-
-var listener = shortcuts.Listener()
-
-// These go by the key's position, so that Shift and other layouts make no difference.
+// These act for as long as they're held.
 table key_at(code: Str) -> Key? {
   "ArrowLeft"  => :left
   "ArrowRight" => :right
@@ -28,13 +26,18 @@ table key_at(code: Str) -> Key? {
   else         => none
 }
 
+fn is_for_the_browser(event: KeyEvent) -> Bool { event.ctrl or event.meta or event.alt }
+
 pub fn press(event: KeyEvent) {
-  if not game.is_sailing or event.ctrl or event.meta or event.alt { return }
+  if not game.is_sailing or is_for_the_browser(event) { return }
 
   if key_at(event.code) is some(key) {
     event.prevent_default()
     game.hold(key)
-  } else if @listener.press(event, commands) is some(chosen) and not event.repeat {
+  } else if action_at(event.code) is some(chosen) {
+    event.prevent_default()
+    if event.repeat { return }
+
     match chosen {
       :wear => game.wear_round()
       :row => game.row()
@@ -47,9 +50,16 @@ pub fn release(event: KeyEvent) {
   if key_at(event.code) is some(key) { game.release(key) }
 }
 
-// A key press never leaves a dialog, so the one that's shown during a pause asks this for itself.
-pub fn ends_pause(event: KeyEvent) -> Bool {
-  shortcuts.keys_of(event) == pause_key and not event.repeat
+// A key press never leaves a dialog, so the one that's shown during a pause calls this for itself.
+pub fn press_in_pause(event: KeyEvent) {
+  if ends_pause(event) { game.sail_on() }
+
+  // If Space is still held from a wear, its repeats would press the button that has the focus.
+  if event.repeat and action_at(event.code) == :wear { event.prevent_default() }
+}
+
+fn ends_pause(event: KeyEvent) -> Bool {
+  action_at(event.code) == :pause and not event.repeat and not is_for_the_browser(event)
 }
 
 test "P ends a pause with Caps Lock on, but not by being held down" {

@@ -64,7 +64,7 @@ pub view Paused() {
   <dialog.Dialog
     aria-label="Paused"
     on.close={game.sail_on()}
-    on.keydown={if keys.ends_pause(event) { game.sail_on() }}
+    on.keydown={keys.press_in_pause(event)}
   >
     // On a phone, this lies over the helm's own count.
     <div class="pause-heading"><h2>"Paused"</h2><p>"{helm_panel.spells_left} at the oars"</p></div>
