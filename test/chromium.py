@@ -129,6 +129,21 @@ class Tab:
         self.frames(frames)
         self.key("keyUp", code, typed, **more)
 
+    def take_picture(self):
+        """Keeps the window as it's now painted, for `pixels` to read."""
+        self.ask("document.getAnimations().forEach(it => it.finish())")
+        png = self.call("Page.captureScreenshot")["data"]
+        self.ask(f"""(async () => {{
+          const image = await createImageBitmap(new Blob([Uint8Array.from(atob("{png}"), c => c.charCodeAt(0))]))
+          window.picture = new OffscreenCanvas(image.width, image.height).getContext("2d")
+          picture.drawImage(image, 0, 0)
+        }})()""")
+
+    def pixels(self, x, y, width=1, height=1):
+        """The red, green and blue of each pixel in a box, row by row."""
+        parts = self.ask(f"[...picture.getImageData({x}, {y}, {width}, {height}).data]")
+        return [tuple(parts[at : at + 3]) for at in range(0, len(parts), 4)]
+
 
 def expect(found, wanted, case):
     assert found == wanted, f"{case}: found {found!r}, wanted {wanted!r}"
