@@ -75,6 +75,53 @@ def the_slider_and_the_dots_show_at_sea(tab):
     expect(where_the_handle_is(tab), "outside", "with the sheet eased")
 
 
+def check_screen(tab, screen):
+    """Whatever is shown without words has to stand out, and each dot has to have its boat's color."""
+    tab.frames(1)
+    tab.take_picture()
+    dimmed_on_purpose = ":disabled, :disabled *, .lacking .stepper *"
+    marks = boxes(tab, f"main :is(.dot, span:empty, div:empty, svg, [type=range]):not({dimmed_on_purpose})")
+    marks = [mark for mark in marks if mark.width > 1 and mark.height > 1]
+    faint = [mark.name for mark in marks if contrast(*set(tab.pixels(*mark[:4]))) < ENOUGH]
+    expect(faint, [], f"too faint on {screen}")
+    dots = boxes(tab, ".dot")
+    expect(owners_by_color(tab, dots), [dot.name.split(":")[0] for dot in dots], f"the dots on {screen}")
+    return len(dots)
+
+
+def give_up(tab):
+    tab.click("Pause", "Give up")
+    while not tab.text(".closing"):
+        tab.frames(1)
+
+
+def everything_shows_on_every_screen(tab):
+    check_screen(tab, "the first screen")
+    tab.click("Sail a week", "More snapper", "More snapper")
+    assert check_screen(tab, "the loading") > 7
+    tab.click("Cast off")
+    assert check_screen(tab, "the bay") > 4
+    give_up(tab)
+    expect(check_screen(tab, "the closing chart"), 4, "its dots")
+    for _ in range(4):
+        tab.click("Next evening", "More snapper", "More snapper", "Cast off")
+        give_up(tab)
+    tab.click("See the week's table")
+    expect(check_screen(tab, "the week's table"), 4, "its dots")
+
+
+def the_row_button_shows_a_spell(tab):
+    def paint():
+        tab.take_picture()
+        return tab.pixels(*boxes(tab, ".oars")[0][:4])
+
+    tab.frames(30)
+    before = paint()
+    tab.press("KeyR", "r", frames=1)
+    expect(tab.text("#spells"), "1 spell left", "R")
+    assert sum(contrast(*pair) >= ENOUGH for pair in zip(before, paint())) > 100, "Row looks the same"
+
+
 for theme in ["light", "dark"]:
     with open_tab() as tab:
         media = {"forced-colors": "active", "prefers-color-scheme": theme}
@@ -82,3 +129,8 @@ for theme in ["light", "dark"]:
         print(f"In a {theme} theme", flush=True)
         tab.visit(1366, 768)
         the_slider_and_the_dots_show_at_sea(tab)
+        the_row_button_shows_a_spell(tab)
+
+        # This is tall enough for the whole of each screen. The bay is cramped, so it has its button.
+        tab.visit(1100, 1000)
+        everything_shows_on_every_screen(tab)
