@@ -247,3 +247,18 @@ dialog .lessons { padding-bottom: 1px; overflow-y: auto }
 @media (max-aspect-ratio: 1) {
   .toasts { width: 100% }
 }
+
+/* High-contrast mode replaces backgrounds and drops shadows, so what they alone show is drawn again.
+   The green is one that stands out from both black and white. */
+@media (forced-colors: active) {
+  .dot, .trim-track, .trim input { forced-color-adjust: none }
+  .dot { box-shadow: 0 0 0 1px CanvasText }
+  .trim-track { background: Canvas; box-shadow: inset 0 0 0 2px CanvasText }
+  .trim-band { inset-block: 2px; background: #16885a }
+  .trim input { outline-color: Highlight }
+  .trim input::-webkit-slider-thumb { background: CanvasText; box-shadow: 0 0 0 2px Canvas }
+  .trim input::-moz-range-thumb { background: CanvasText; box-shadow: 0 0 0 2px Canvas }
+  .helm .rowing { border: 3px solid Highlight }
+  .helm .rowing svg, .lessons svg { color: inherit }
+  .voyage button[aria-pressed="true"] { background: Highlight }
+}
