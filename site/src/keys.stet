@@ -1,5 +1,5 @@
-// The keyboard. Every key goes by its place on a US keyboard, which is its `code`, so that Shift and
-// other layouts make no difference.
+// The keyboard. Every key goes by its place on a US keyboard, which is its `code`, so that Shift
+// and other layouts make no difference.
 import ./game
 import ./rules/tiller { Key }
 

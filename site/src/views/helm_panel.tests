@@ -1,6 +1,9 @@
 // Rowing, through the page.
 import test_tabs { BrowserTab, becomes_true, css, wait }
-import ../helpers { at_the_quay, at_the_start, ease_until_17_40, is_rowing, load, mate, reading, sail_until, spells, text_of, the_bay, under_way, under_way_on_a_phone }
+import ../helpers {
+  at_the_quay, at_the_start, ease_until_17_40, is_rowing, load, mate, reading, sail_until, spells,
+  text_of, the_bay, under_way, under_way_on_a_phone,
+}
 
 with test_tabs
 
