@@ -1,5 +1,5 @@
 import test_tabs { css, open_blank_tab, wait }
-import ./helpers { at_the_start, reading, text_of, the_bay, under_way }
+import ./helpers { at_the_start, mate, reading, sail_until, text_of, the_bay, under_way }
 
 with test_tabs
 
@@ -127,6 +127,24 @@ test "wearing round takes time, and pressing again meanwhile doesn't undo it" {
   expect tab.is_visible("Sail to port") and tab.is_enabled("Wear round")
   wait(6s)
   expect tab.is_visible("Sail to port")
+}
+
+test "Shift with Space wears round, and the mate tells each step" {
+  tab = under_way()
+  tab.press("shift+space")
+  sail_until(tab, "17:31")
+  expect mate(tab) == "Bearing away, to bring the wind astern…"
+  sail_until(tab, "17:33")
+  expect mate(tab) == "Walking the yard round the mast…"
+  sail_until(tab, "17:35")
+  expect tab.is_visible("Sail to port")
+}
+
+test "Ctrl with Space is left to the browser" {
+  tab = under_way()
+  tab.press("ctrl+space")
+  sail_until(tab, "17:36")
+  expect tab.is_visible("Sail to starboard")
 }
 
 test "a pause stops the clock, and lets go of the keys" {

@@ -174,6 +174,21 @@ test "if a second tab goes on while the first is at sea, its result stands" {
   expect tab.is_visible(overtaken) and continued(tab) == after_giving_up
 }
 
+test "if that was the fifth evening, the second tab goes on to the week's table" {
+  set_time_limit(120s)
+  tab = another_tab()
+  tab.store(:unsent, "week", week_text(1, List.filled(4, [10, 10, 10, 10])))
+  tab.click("Continue the week")
+  cast_off_with(tab, "snapper snapper")
+  other = another_tab()
+  expect text_of(other, "#kept") == "Your purse has 20,000 shillings."
+  expect text_of(other, "#at-sea").starts_with("Evening 5 was left at sea")
+  other.click("See the week's table")
+  expect column_of(other, 1) == "Bahati|Nyota|Subira|Upepo (you)"
+  expect column_of(other, 8) == "114,000|55,000|48,000|20,000"
+  expect tab.is_visible(overtaken)
+}
+
 // In this week, another tab has landed first on evening 1.
 fn landed_elsewhere() -> Text { week_text(1, [[78, 10, 10, 10]]) }
 

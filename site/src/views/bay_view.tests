@@ -1,7 +1,9 @@
-// Steering with several fingers.
+// Steering by pointing at the water, and the button that shows the whole bay.
 import random
-import test_tabs { wait }
-import ../helpers { on_a_phone, reading, the_bay, under_way_on_a_phone }
+import test_tabs { BrowserTab, css, wait }
+import ../helpers {
+  another_tab, on_a_phone, reading, sail_until, text_of, the_bay, under_way_on_a_phone,
+}
 
 with test_tabs
 
@@ -96,4 +98,76 @@ test "when the latest finger lifts, the one before it steers, though it hasn't m
     expect reading(tab, "off-wind").is_near(spot.off_wind, 10.0)
     tab.finger_up(finger: i + 1)
   }
+}
+
+test "a steering key overrides a finger, which has the helm again once the key is let go" {
+  tab = under_way_on_a_phone()
+  tab.finger_down(the_bay(), Spot.right.x, Spot.right.y)
+  wait(2s)
+  expect reading(tab, "off-wind").is_near(157.0, 2.0)
+  tab.key_down("left")
+  wait(1s)
+  expect reading(tab, "off-wind").is_near(99.0, 2.0)
+  tab.key_up("left")
+  wait(2s)
+  expect reading(tab, "off-wind").is_near(160.0, 2.0)
+}
+
+test "a lone tap loads one basket, and a finger on the loading's picture never steers" {
+  set_time_limit(120s)
+  tab = on_a_phone()
+  tab.tap("Sail a week")
+  for reckoning in ["1|5,000", "2|10,000"] {
+    tab.tap("More tuna")
+    expect text_of(tab, "#baskets, #cost") == reckoning
+  }
+
+  if each(false, true) { tab.finger_down(the_bay(), Spot.right.x, Spot.right.y) }
+  tab.finger_down("Cast off", 20.0, 20.0, finger: 2)
+  tab.finger_up(finger: 2)
+  expect tab.is_visible("Wear round")
+  sail_until(tab, "17:33")
+  expect reading(tab, "off-wind").is_near(102.0, 1.0)
+}
+
+fn on_a_laptop() -> BrowserTab {
+  tab = another_tab()
+  tab.resize(1366, 768)
+  for button in ["Put to sea", "Cast off"] { tab.click(button) }
+  tab
+}
+
+test "a drag that's let go off the bay stops steering, and the mouse then only passes over it" {
+  set_time_limit(240s)
+  tab = on_a_laptop()
+  tab.point_at(the_bay(), 700.0, 500.0)
+  tab.pointer_down()
+  wait(1s)
+  tab.point_at(css(".board"), 50.0, 50.0)
+  tab.pointer_up()
+  wait(3s)
+  expect reading(tab, "off-wind").is_near(174.0, 2.0)
+  tab.point_at(the_bay(), 100.0, 700.0)
+  wait(3s)
+  expect reading(tab, "off-wind").is_near(176.0, 2.0)
+}
+
+const whole_bay = "Show the whole bay"
+
+test "a phone offers the whole bay only after casting off, and keeps that choice on starting over" {
+  tab = on_a_phone()
+  tab.tap("Put to sea")
+  wait(500ms)
+  expect not tab.is_visible(whole_bay)
+  for button in ["Cast off", whole_bay, "Pause", "Start over"] { tab.tap(button) }
+  wait(500ms)
+  expect not tab.is_visible(whole_bay)
+  tab.tap("Cast off")
+  expect tab.attribute(whole_bay, "aria-pressed") == "true"
+}
+
+test "a laptop has room for the whole bay, so it isn't offered" {
+  tab = on_a_laptop()
+  wait(500ms)
+  expect not tab.is_visible(whole_bay)
 }

@@ -1,5 +1,5 @@
 import test_tabs { BrowserTab, becomes_true, css, open_tab, wait }
-import ../helpers { column_of, sail_home, sail_nearly_home, text_of, under_way }
+import ../helpers { another_tab, column_of, sail_home, sail_nearly_home, text_of, under_way }
 
 with test_tabs
 
@@ -69,6 +69,32 @@ test "a player who runs aground and gives up sells nothing, and can try the same
   expect tab.count(css(".receipt")) == 0
   tab.click("Sail it again")
   expect text_of(tab, "h1") == "Evening 1" and text_of(tab, "[role=timer]") == "17:30"
+}
+
+test "a replay can be stopped and begun again, and evening 1 follows 999,999" {
+  set_time_limit(300s)
+  tab = another_tab()
+  tab.type("Evening", "999999")
+  for button in ["Put to sea", "Cast off", "Pause", "Give up"] { tab.click(button) }
+  expect becomes_true(30s, () => tab.is_visible("Still at sea"))
+  expect column_of(tab, 1) == "Bahati|Nyota|Subira|Upepo (you)"
+  expect column_of(tab, 2) == "19:12|19:16|19:18|At sea"
+  expect column_of(tab, 6) == "99,000|72,000|46,000|0"
+
+  // A replay runs at ten minutes a second, and its first frame may be a quarter of a second away.
+  tab.click("Replay")
+  wait(3s)
+  tab.click("Stop")
+  stopped_at = text_of(tab, "#chart-time")
+  wait(2s)
+  expect "17:57" <= stopped_at <= "18:00" and text_of(tab, "#chart-time") == stopped_at
+
+  tab.click("Replay")
+  expect becomes_true(250ms, () => text_of(tab, "#chart-time") == "17:30")
+  expect becomes_true(12s, () => tab.is_visible("Replay"))
+  expect text_of(tab, "#chart-time") == "19:18"
+  tab.click("Next evening")
+  expect text_of(tab, "h1") == "Evening 1"
 }
 
 // From here the boat has enough way on to coast into the ring.

@@ -1,5 +1,5 @@
 import test_tabs { css, open_blank_tab, open_tab }
-import ../helpers { text_of, week_text }
+import ../helpers { column_of, text_of, week_text }
 
 with test_tabs
 
@@ -45,4 +45,20 @@ test "on a phone, the table opens with every place, purse and evening in view, a
     expect cell.y >= 0.0 and cell.y + cell.height <= F64(height) and cell.height > 12.0
     expect not cells[..i].any(other => other.overlaps(cell))
   }
+}
+
+test "the headline gives the player's place, and says whether it's shared" {
+  set_time_limit(120s)
+  (sales, heading, places, purses) = each(
+    ([20, 10, 10, 10], "You win the week!", "1|2|2|2", "80,000|30,000|30,000|30,000"),
+    ([20, 20, 10, 10], "Joint first for the week!", "1|1|3|3", "80,000|80,000|30,000|30,000"),
+    ([10, 20, 20, 10], "Joint third for the week", "1|1|3|3", "80,000|80,000|30,000|30,000"),
+    ([10, 20, 20, 20], "Last for the week", "1|1|1|4", "80,000|80,000|80,000|30,000"),
+  )
+  tab = open_tab("/")
+  tab.store(:unsent, "week", week_text(1, List.filled(5, sales)))
+  tab.click("See the week's table")
+  expect text_of(tab, "h1") == heading
+  expect column_of(tab, 2) == places and column_of(tab, 8) == purses
+  expect column_of(tab, 1).starts_with("Upepo (you)") == (sales[0] == 20)
 }
