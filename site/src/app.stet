@@ -3,6 +3,7 @@ import browser
 import icons { Icon }
 import widgets/dialog
 import widgets/toasts
+import ./controls
 import ./game
 import ./keys
 import ./rules/clock
@@ -88,7 +89,7 @@ view Callout() {
       match game.phase {
         :ready => "Yours is the gold dhow. Race her to the ring at the jetty."
         :hurrying => "The other boats are coming in…"
-        else => "{game.reply?.why.words else game.mate.words}"
+        else => "{controls.reply?.why.words else game.mate.words}"
       }
     </p>
     if game.phase == :ready {

@@ -1,19 +1,17 @@
-// The page's state: the race that's on, and what the player is doing about it.
+// The page's state: the race that's on, and the week that it may be part of.
 import browser
 import page
 import widgets/toasts
+import ./controls
 import ./records { Landing }
-import ./rules/advice { Reply }
+import ./rules/advice
 import ./rules/boat { Helm }
 import ./rules/clock
 import ./rules/crew { player }
 import ./rules/evening { Evening, EveningNumber }
-import ./rules/fingers { Fingers }
-import ./rules/geometry { Vector }
 import ./rules/loading
 import ./rules/market { Arrival, Fish }
 import ./rules/race { Race }
-import ./rules/tiller { Key, Tiller }
 import ./rules/week { Week }
 import ./saved_week
 import ./sound
@@ -23,17 +21,12 @@ pub type Phase = title | loading | ready | sailing | paused | hurrying | over | 
 
 pub var phase = Phase.title
 pub var tonight = Race(Evening(1))
-pub var hands = Tiller(@tonight.entrant(player).helm)
-pub var on_the_water = Fingers()
 
 // The week as this tab last saved it, or none on a single evening.
 pub var this_week: Week? = none
 
 // Whether this tab was sent to the first screen because another had changed the week.
 pub var was_overtaken = false
-
-// The mate's answer to an order to row that started nothing, for as long as it's shown.
-pub var reply: Reply? = none
 
 pub live dhow = @tonight.entrant(player).boat
 pub live breeze = @tonight.signs(@dhow).pennant.wind
@@ -49,9 +42,7 @@ pub fn prepare(number: Int) {
 
 fn line_up(take start: Race) {
   @tonight = start
-  @hands = Tiller(@tonight.entrant(player).helm)
-  @on_the_water = Fingers()
-  @reply = none
+  controls.reset()
 }
 
 pub fn start_week(first: EveningNumber, in_place_of: Week?) {
@@ -138,8 +129,7 @@ pub fn go_ashore() { @phase = :title }
 pub fn sail_on() { @phase = :sailing }
 
 pub fn pause() {
-  @hands.release_all()
-  @on_the_water = Fingers()
+  controls.release_all()
   if @is_sailing { @phase = :paused }
 }
 
@@ -149,33 +139,14 @@ pub fn give_up() {
   settle()
 }
 
-pub fn hold(key: Key) { @hands.hold(key) }
-pub fn release(key: Key) { @hands.release(key) }
-pub fn put_finger(id: Int, pixel: Vector) { @on_the_water.put_down(id, pixel) }
-pub fn slide_finger(id: Int, pixel: Vector) { @on_the_water.slide(id, pixel) }
-pub fn lift_finger(id: Int) { @on_the_water.lift(id) }
-pub fn set_sheet(share: F64) { @hands.set_sheet(share) }
-pub fn steer_for(place: Vector) { @hands.steer_for(@dhow, place) }
-pub fn wear_round() { @hands.order_wear(@dhow, @breeze) }
-
-pub fn row() {
-  refusal = @dhow.refusal_to_row(@breeze, @tonight.tide())
-  @reply = refusal.map(why => Reply(why, @mate, @tonight.tick))
-  if refusal is none { @hands.order_rowing() }
-}
-
 fn advance() {
   landed_before = @tonight.market.arrivals.size
 
   // A boat that has given up lies head to wind.
-  helm = if @is_sailing {
-    @hands.next_helm(@dhow)
-  } else {
-    Helm { course: @breeze.from, sheet: 1.0 }
-  }
+  helm = if @is_sailing { controls.next_helm() } else { Helm { course: @breeze.from, sheet: 1.0 } }
 
   @tonight.advance(helm)
-  if @reply is some(said) and not said.still_stands(@mate, @tonight.tick) { @reply = none }
+  controls.drop_stale_reply()
   for arrival in copy @tonight.market.arrivals[landed_before..] { welcome(arrival) }
   if @is_sailing and @tonight.evening.grills.any(grill => grill.lit_at == @tonight.tick) {
     sound.grill_lit(@tonight.lit_grills().size)

@@ -1,5 +1,6 @@
 // The keyboard. Every key goes by its place on a US keyboard, which is its `code`, so that Shift
 // and other layouts make no difference.
+import ./controls
 import ./game
 import ./rules/tiller { Key }
 
@@ -33,21 +34,21 @@ pub fn press(event: KeyEvent) {
 
   if key_at(event.code) is some(key) {
     event.prevent_default()
-    game.hold(key)
+    controls.hold(key)
   } else if action_at(event.code) is some(chosen) {
     event.prevent_default()
     if event.repeat { return }
 
     match chosen {
-      :wear => game.wear_round()
-      :row => game.row()
+      :wear => controls.wear_round()
+      :row => controls.row()
       :pause => game.pause()
     }
   }
 }
 
 pub fn release(event: KeyEvent) {
-  if key_at(event.code) is some(key) { game.release(key) }
+  if key_at(event.code) is some(key) { controls.release(key) }
 }
 
 // A key press never leaves a dialog, so the one that's shown during a pause calls this for itself.

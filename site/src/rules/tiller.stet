@@ -2,6 +2,7 @@
 import ./bay
 import ./boat { Boat, Helm }
 import ./clock { minutes_per_tick }
+import ./fingers { Fingers }
 import ./geometry { Vector, bearing, toward, turn }
 import ./sail
 import ./wind { Wind }
@@ -20,13 +21,18 @@ pub table Key | control: Control {
   s           | :ease
 }
 
-pub type Tiller { pub readonly helm: Helm, held: Set<Key> = Set() }
+// The orders for the next tick, and the keys and fingers that are down.
+pub type Tiller {
+  pub readonly helm: Helm,
+  held: Set<Key> = Set(),
+  pub fingers: Fingers = Fingers(),
+}
 
 pub fn Tiller.new(helm: Helm) -> Tiller { Tiller { helm } }
 
 pub fn Tiller.hold(edit self, key: Key) { @held.add(key) }
 pub fn Tiller.release(edit self, key: Key) { @held.swap_remove(key) }
-pub fn Tiller.release_all(edit self) { @held = Set() }
+pub fn Tiller.release_all(edit self) { self = Tiller(copy @helm) }
 pub fn Tiller.set_sheet(edit self, share: F64) { @helm.sheet = sail.sheet(share) }
 
 pub fn Tiller.steer_for(edit self, dhow: Boat, place: Vector) {

@@ -28,6 +28,16 @@ test "opposite controls cancel, and the one that's still held then takes over" {
   expect tiller.next_helm(reaching) == Helm { course: 68.5, sheet: 0.49 }
 }
 
+test "letting go of everything lifts the keys and the fingers, and keeps the orders" {
+  var tiller = steady()
+  tiller.hold(:left)
+  tiller.fingers.put_down(1, at(20.0, 250.0))
+  tiller.order_rowing()
+  tiller.release_all()
+  expect tiller.fingers.steering() is none
+  expect tiller.next_helm(reaching) == Helm { ..steady().helm, rows: true }
+}
+
 type Stroke = press(Key) | lift(Key) | pause
 
 fn either(down: [Key], one: Key, other: Key) -> F64 {

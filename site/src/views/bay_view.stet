@@ -2,6 +2,7 @@
 import browser
 import icons { Icon }
 import page { Rect }
+import ../controls
 import ../game
 import ../picture/backdrop { Backdrop }
 import ../picture/camera { Camera }
@@ -26,23 +27,23 @@ fn lens(size: Vector) -> Camera {
 fn touch(event: PointerEvent) {
   if event.button != 0 or game.phase is not :ready | :sailing { return }
 
-  game.put_finger(event.id, at(event.x, event.y))
+  controls.put_finger(event.id, at(event.x, event.y))
   steer(at(event.width, event.height))
 }
 
 fn slide(event: PointerEvent) {
-  game.slide_finger(event.id, at(event.x, event.y))
+  controls.slide_finger(event.id, at(event.x, event.y))
   steer(at(event.width, event.height))
 }
 
 fn lift(event: PointerEvent) {
-  game.lift_finger(event.id)
+  controls.lift_finger(event.id)
   steer(at(event.width, event.height))
 }
 
 fn steer(size: Vector) {
-  if game.is_sailing and game.on_the_water.steering() is some(pixel) {
-    game.steer_for(lens(size).place_at(pixel))
+  if game.is_sailing and controls.hands.fingers.steering() is some(pixel) {
+    controls.steer_for(lens(size).place_at(pixel))
   }
 }
 
@@ -69,7 +70,7 @@ fn animate(canvas: HTMLCanvasElement) {
     if game.is_sailing {
       marks.draw_rehearsal(
         pen,
-        game.hands.rehearse_wear(
+        controls.hands.rehearse_wear(
           game.dhow,
           game.breeze,
           game.tonight.evening.high_water,

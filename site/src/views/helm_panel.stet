@@ -1,5 +1,6 @@
 // The instruments, the sheet, and the orders to wear round and to row.
 import icons { Icon }
+import ../controls
 import ../game
 import ../rules/crew { player }
 import ../rules/sail
@@ -23,7 +24,7 @@ pub view HelmPanel() {
       class="wear"
       class.primary={game.mate == :backed}
       disabled={not game.is_sailing or game.dhow.rig != :set}
-      on.click={game.wear_round()}
+      on.click={controls.wear_round()}
     >
       <Icon name={icons.refresh_cw}/>"Wear round"
     </button>
@@ -32,7 +33,7 @@ pub view HelmPanel() {
       class.rowing={game.tonight.is_rowing(player)}
       aria-describedby="spells"
       disabled={not game.is_sailing}
-      on.click={game.row()}
+      on.click={controls.row()}
     >
       <Icon name={icons.kayak}/>"Row"
     </button>
@@ -57,8 +58,8 @@ view SheetSlider() {
       min="0"
       max="100"
       disabled={not game.is_sailing}
-      value={percent(game.hands.helm.sheet)}
-      on.input={game.set_sheet(F64(value) / 100.0)}
+      value={percent(controls.hands.helm.sheet)}
+      on.input={controls.set_sheet(F64(value) / 100.0)}
     />
     <div class="trim-ends" aria-hidden="true">
       <span>"↑ Haul in"</span><span>"Ease out ↓"</span>
