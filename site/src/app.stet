@@ -10,6 +10,7 @@ import ./rules/clock
 import ./rules/crew { player }
 import ./sound
 import ./taps
+import ./this_week
 import ./views/bay_view { Bay }
 import ./views/closing { Closing }
 import ./views/helm_panel { HelmPanel }
@@ -28,9 +29,9 @@ view Page() {
   >
     match game.phase {
       :title => <Title/>
-      :loading => if game.this_week is some(week) { <Quay week={week}/> }
+      :loading => if this_week.current is some(week) { <Quay week={week}/> }
       :over => <Closing/>
-      :week_over => if game.this_week is some(week) { <WeekTable week={week}/> }
+      :week_over => if this_week.current is some(week) { <WeekTable week={week}/> }
       else => <Voyage/>
     }
     <toasts.ToastList/>
@@ -93,7 +94,7 @@ view Callout() {
       }
     </p>
     if game.phase == :ready {
-      <button class="primary" autofocus on.click={game.sail_on()}>"Cast off"</button>
+      <button class="primary" autofocus on.click={game.cast_off()}>"Cast off"</button>
     }
   </div>
 }

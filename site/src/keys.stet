@@ -53,7 +53,7 @@ pub fn release(event: KeyEvent) {
 
 // A key press never leaves a dialog, so the one that's shown during a pause calls this for itself.
 pub fn press_in_pause(event: KeyEvent) {
-  if ends_pause(event) { game.sail_on() }
+  if ends_pause(event) { game.end_pause() }
 
   // If Space is still held from a wear, its repeats would press the button that has the focus.
   if event.repeat and action_at(event.code) == :wear { event.prevent_default() }

@@ -7,6 +7,7 @@ import ../rules/crew { Crew, player }
 import ../rules/evening
 import ../rules/standings { Standing }
 import ../rules/week { Week, days }
+import ../this_week
 import ./chart_view { Chart }
 import ./market_board { BoatName }
 import ./save_trouble { SaveTrouble }
@@ -30,13 +31,13 @@ pub view Closing() {
     <section class="verdict" aria-label="Your evening">
       <p class="hint">
         "Evening {number}"
-        if game.this_week is some(current) { ", day {current.results.size} of {days}" }
+        if this_week.current is some(current) { ", day {current.results.size} of {days}" }
       </p>
       // The focus goes here, so that a late press of Space doesn't skip the chart.
       <h1 tabindex="-1" autofocus>{headline(own.rank else 0)}</h1>
       <p id="margin">{standings.margin(@rows, own)}</p>
       if own.rank is not none { <Receipt/> }
-      if game.this_week is some(current) {
+      if this_week.current is some(current) {
         <p id="purse">
           "Your load cost {current.last_paid(player).with_commas()}, and your purse now has {current.purse(player).with_commas()}."
         </p>
@@ -45,17 +46,17 @@ pub view Closing() {
         <Best number={number}/>
       }
       <div class="row">
-        if game.this_week is some(current) {
-          <button class="primary" on.click={game.go_on()}>
+        if this_week.current is some(current) {
+          <button class="primary" on.click={this_week.show_loading_or_table()}>
             if current.is_over() { "See the week's table" } else { "Next evening" }
           </button>
         } else {
-          <button class="primary" on.click={game.prepare(evening.after(number))}>
+          <button class="primary" on.click={game.start_single_evening(evening.after(number))}>
             "Next evening"
           </button>
-          <button on.click={game.prepare(number)}>"Sail it again"</button>
+          <button on.click={game.start_single_evening(number)}>"Sail it again"</button>
         }
-        <button on.click={game.go_ashore()}>"Menu"</button>
+        <button on.click={game.show_title()}>"Menu"</button>
       </div>
     </section>
     <Chart/>
@@ -116,11 +117,11 @@ view Standings(rows: List<Standing>) {
     column("wears", "Wears", sortable: false, numeric: true),
     column("aground", "Aground", sortable: false, numeric: true),
     column("takings", "Shillings", sortable: false, numeric: true),
-    column("cost", "Cost", sortable: false, hidden: game.this_week is none, numeric: true),
-    column("purse", "Purse", sortable: false, hidden: game.this_week is none, numeric: true),
+    column("cost", "Cost", sortable: false, hidden: this_week.current is none, numeric: true),
+    column("purse", "Purse", sortable: false, hidden: this_week.current is none, numeric: true),
   ]
   live table = data_table.table(
-    rows.map(row => line_for(row, game.this_week)),
+    rows.map(row => line_for(row, this_week.current)),
     line => line.boat.name,
     @columns,
   )

@@ -3,6 +3,7 @@ import icons { Icon }
 import widgets/dialog
 import ../game
 import ../keys
+import ../this_week
 import ./helm_panel
 
 pub view Lessons(has_week: Bool = false) {
@@ -63,16 +64,18 @@ pub view Lessons(has_week: Bool = false) {
 pub view Paused() {
   <dialog.Dialog
     aria-label="Paused"
-    on.close={game.sail_on()}
+    on.close={game.end_pause()}
     on.keydown={keys.press_in_pause(event)}
   >
     // On a phone, this lies over the helm's own count.
     <div class="pause-heading"><h2>"Paused"</h2><p>"{helm_panel.spells_left} at the oars"</p></div>
     <Lessons/>
     <div class="row">
-      <button class="primary" autofocus on.click={game.sail_on()}>"Sail on"</button>
-      if game.this_week is none {
-        <button on.click={game.prepare(game.tonight.evening.number)}>"Start over"</button>
+      <button class="primary" autofocus on.click={game.end_pause()}>"Sail on"</button>
+      if this_week.current is none {
+        <button on.click={game.start_single_evening(game.tonight.evening.number)}>
+          "Start over"
+        </button>
       }
       <button on.click={game.give_up()}>"Give up"</button>
     </div>

@@ -8,6 +8,7 @@ import ../rules/loading
 import ../rules/market { Fish }
 import ../rules/week { Week, days }
 import ../rules/weight
+import ../this_week
 import ./bay_view { Bay }
 import ./market_board { BoatName, Dot, MarketBoard }
 import ./save_trouble { SaveTrouble }
@@ -25,7 +26,7 @@ pub view Quay(week: Week) {
     }
 
     @refused = ""
-    game.set_load(wanted)
+    this_week.set_load(wanted)
   }
 
   fn remove(fish: Fish) {
@@ -35,13 +36,13 @@ pub view Quay(week: Week) {
     }
 
     @refused = ""
-    game.set_load(@hold[..position] + @hold[position + 1..])
+    this_week.set_load(@hold[..position] + @hold[position + 1..])
   }
 
   fn cast_off() {
     match week.refusal(@hold) {
       some(why) => @refused = why.words(week.purse(player))
-      none => game.cast_off()
+      none => this_week.pay_and_cast_off()
     }
   }
 
@@ -56,7 +57,7 @@ pub view Quay(week: Week) {
           <p class="hint" id="day">"Day {week.results.size + 1} of {days}"</p>
         </div>
         <p role="timer" aria-label="Time of day">{clock.time_of_day(game.tonight.tick)}</p>
-        <button on.click={game.go_ashore()}>"Menu"</button>
+        <button on.click={game.show_title()}>"Menu"</button>
       </header>
       <SaveTrouble/>
       <Purses week={week}/>

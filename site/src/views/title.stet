@@ -16,6 +16,7 @@ import ../rules/race { Race }
 import ../rules/boat { Helm }
 import ../rules/week { Week, days }
 import ../saved_week
+import ../this_week
 import ./help { Lessons }
 import ./save_trouble { SaveTrouble }
 
@@ -58,7 +59,7 @@ pub view Title() {
       <p>
         "Dusk off Zanzibar. The sea breeze is dying, the tide is running out, and three other dhows want the night market's best orders."
       </p>
-      if game.was_overtaken {
+      if this_week.was_overtaken {
         <p class="refusal" role="alert">
           "The week has moved on in another tab, and what was saved there stands."
         </p>
@@ -74,7 +75,10 @@ pub view Title() {
 view EveningChooser() {
   var chosen: EveningNumber? = records.next_evening()
 
-  <form class="chooser" on.submit={if @chosen is some(number) { game.prepare(number) }}>
+  <form
+    class="chooser"
+    on.submit={if @chosen is some(number) { game.start_single_evening(number) }}
+  >
     <label>
       "Evening"
       <input
@@ -115,14 +119,14 @@ action start_week(first: EveningNumber) {
     if not is_sure { return }
   }
 
-  game.start_week(first, kept)
+  this_week.start(first, kept)
 }
 
 view KeptWeek(kept: Week) {
   day = kept.results.size + Int(kept.at_sea is not none)
 
   <div class="kept">
-    <button on.click={game.continue_week(kept)}>
+    <button on.click={this_week.resume(kept)}>
       if day < days { "Continue the week" } else { "See the week's table" }
     </button>
     <p class="hint" id="kept">

@@ -30,7 +30,7 @@ pub view WeekTable(week: Week) {
     </h1>
     <SaveTrouble/>
     <Ranking week={week} rows={rows}/>
-    <div class="row"><button class="primary" on.click={game.go_ashore()}>"Menu"</button></div>
+    <div class="row"><button class="primary" on.click={game.show_title()}>"Menu"</button></div>
   </div>
 }
 
