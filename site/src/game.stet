@@ -52,14 +52,17 @@ pub fn pause() {
   if @is_sailing { @phase = :paused }
 }
 
+// Only a player who's still racing has anything to give up.
 pub fn give_up() {
+  if @phase is not :sailing | :paused { return }
+
   @tonight.give_up()
   @phase = :hurrying
   this_week.save_result()
 }
 
 fn advance() {
-  landed_before = @tonight.market.arrivals.size
+  (was_sailing, landed_before) = (@is_sailing, @tonight.market.arrivals.size)
 
   // A boat that has given up lies head to wind.
   helm = if @is_sailing { controls.next_helm() } else { Helm { course: @breeze.from, sheet: 1.0 } }
@@ -72,7 +75,9 @@ fn advance() {
   }
 
   if @tonight.is_over() { @phase = :over }
-  if not @is_sailing { this_week.save_result() }
+
+  // The player has just landed, or the market has closed with their boat still out.
+  if was_sailing and not @is_sailing { this_week.save_result() }
 }
 
 fn welcome(arrival: Arrival) {

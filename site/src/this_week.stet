@@ -53,13 +53,12 @@ pub fn pay_and_cast_off() {
   game.cast_off()
 }
 
-// The result is saved as soon as the player's own is known, so that a reload can't change it. The
-// rivals take no notice of the player's boat, so those that are then watched come in just the same.
+// This is called once, as soon as the player's own result is known, so that a reload can't change
+// it. The rivals take no notice of the player's boat, so those that are then watched come in just
+// the same. A single evening has nothing to save here.
 pub fn save_result() {
-  week = @current else return
-  if week.at_sea is none { return }
-
-  var next = copy week, rest = copy game.tonight
+  var next = copy @current else return
+  var rest = copy game.tonight
   rest.play_out()
   next.settle(rest)
   _ = save_or_drop(copy @current, next)
@@ -97,7 +96,5 @@ task follow_other_tabs {
 // The browser's Back button may bring the page back just as it was left, so the race has to end
 // here. If the page is lost without this warning, `resume` comes to the same result.
 task give_up_on_leaving {
-  window.on_pagehide(_ => if @current is not none and game.phase is :sailing | :paused {
-    game.give_up()
-  })
+  window.on_pagehide(_ => if @current is not none { game.give_up() })
 }
