@@ -1,6 +1,6 @@
 // The end of an evening: what the catch sold for, and how the boats compare.
 import fields
-import extra/data_table { column }
+import extra/data_table { Column, column }
 import ../game
 import ../rules/clock
 import ../rules/crew { Crew, player }
@@ -24,44 +24,66 @@ table headline(rank: Int) -> Str {
 pub view Closing() {
   live rows = standings.of(game.tonight)
 
-  own = @rows.first_where(row => row.crew == player) else return
+  <div class="closing">
+    if this_week.current is some(week) {
+      <EndOfWeeksEvening week={week} rows={@rows}/>
+    } else {
+      <EndOfSingleEvening rows={@rows}/>
+    }
+  </div>
+}
+
+view EndOfSingleEvening(rows: List<Standing>) {
   number = game.tonight.evening.number
 
-  <div class="closing">
-    <section class="verdict" aria-label="Your evening">
-      <p class="hint">
-        "Evening {number}"
-        if this_week.current is some(current) { ", day {current.results.size} of {days}" }
-      </p>
-      // The focus goes here, so that a late press of Space doesn't skip the chart.
-      <h1 tabindex="-1" autofocus>{headline(own.rank else 0)}</h1>
-      <p id="margin">{standings.margin(@rows, own)}</p>
-      if own.rank is not none { <Receipt/> }
-      if this_week.current is some(current) {
-        <p id="purse">
-          "Your load cost {current.last_paid(player).with_commas()}, and your purse now has {current.purse(player).with_commas()}."
-        </p>
-        <SaveTrouble/>
-      } else {
-        <Best number={number}/>
-      }
-      <div class="row">
-        if this_week.current is some(current) {
-          <button class="primary" on.click={this_week.show_loading_or_table()}>
-            if current.is_over() { "See the week's table" } else { "Next evening" }
-          </button>
-        } else {
-          <button class="primary" on.click={game.start_single_evening(evening.after(number))}>
-            "Next evening"
-          </button>
-          <button on.click={game.start_single_evening(number)}>"Sail it again"</button>
-        }
-        <button on.click={game.show_title()}>"Menu"</button>
-      </div>
-    </section>
-    <Chart/>
-    <Standings rows={@rows}/>
-  </div>
+  <Verdict occasion="Evening {number}" rows={rows}>
+    <Best number={number}/>
+    <div class="row">
+      <button class="primary" on.click={game.start_single_evening(evening.after(number))}>
+        "Next evening"
+      </button>
+      <button on.click={game.start_single_evening(number)}>"Sail it again"</button>
+      <button on.click={game.show_title()}>"Menu"</button>
+    </div>
+  </Verdict>
+  <Chart/>
+  <Standings lines={rows.map(line_for)}/>
+}
+
+view EndOfWeeksEvening(week: Week, rows: List<Standing>) {
+  number = game.tonight.evening.number
+
+  <Verdict occasion="Evening {number}, day {week.results.size} of {days}" rows={rows}>
+    <p id="purse">
+      "Your load cost {week.last_paid(player).with_commas()}, and your purse now has {week.purse(player).with_commas()}."
+    </p>
+    <SaveTrouble/>
+    <div class="row">
+      <button class="primary" on.click={this_week.show_loading_or_table()}>
+        if week.is_over() { "See the week's table" } else { "Next evening" }
+      </button>
+      <button on.click={game.show_title()}>"Menu"</button>
+    </div>
+  </Verdict>
+  <Chart/>
+  <Standings
+    lines={rows.map(row => line_with_money(row, week))}
+    more_columns={[figures("cost", "Cost"), figures("purse", "Purse")]}
+  />
+}
+
+// How the player did, followed by whatever this kind of evening has to add.
+view Verdict(occasion: Str, rows: List<Standing>, children: view()) {
+  own = rows.first_where(row => row.crew == player) else return
+
+  <section class="verdict" aria-label="Your evening">
+    <p class="hint">{occasion}</p>
+    // The focus goes here, so that a late press of Space doesn't skip the chart.
+    <h1 tabindex="-1" autofocus>{headline(own.rank else 0)}</h1>
+    <p id="margin">{standings.margin(rows, own)}</p>
+    if own.rank is not none { <Receipt/> }
+    children()
+  </section>
 }
 
 view Receipt() {
@@ -83,6 +105,7 @@ view Receipt() {
   </ul>
 }
 
+// Only a week shows the cost and the purse.
 data Line {
   boat: Crew,
   landed: Text,
@@ -90,13 +113,13 @@ data Line {
   wears: Int,
   aground: Text,
   takings: Text,
-  cost: Text,
-  purse: Text,
+  cost: Text = "",
+  purse: Text = "",
 }
 
 Line is fields.Fields
 
-fn line_for(row: Standing, current: Week?) -> Line {
+fn line_for(row: Standing) -> Line {
   Line {
     boat: row.crew,
     landed: row.landed_at.map(clock.time_of_day) else "At sea",
@@ -104,27 +127,31 @@ fn line_for(row: Standing, current: Week?) -> Line {
     wears: row.wears,
     aground: if row.minutes_aground == 0 { "–" } else { "{row.minutes_aground} min" },
     takings: row.takings.with_commas(),
-    cost: current?.last_paid(row.crew).with_commas() else "",
-    purse: current?.purse(row.crew).with_commas() else "",
   }
 }
 
-view Standings(rows: List<Standing>) {
+fn line_with_money(row: Standing, week: Week) -> Line {
+  Line {
+    ..line_for(row),
+    cost: week.last_paid(row.crew).with_commas(),
+    purse: week.purse(row.crew).with_commas(),
+  }
+}
+
+fn figures(field: Str, label: Str) -> Column {
+  column(field, label, sortable: false, numeric: true)
+}
+
+view Standings(lines: List<Line>, more_columns: List<Column> = []) {
   live columns = [
     column("boat", "Boat", sortable: false),
-    column("landed", "Landed", sortable: false, numeric: true),
-    column("miles", "Miles sailed", sortable: false, numeric: true),
-    column("wears", "Wears", sortable: false, numeric: true),
-    column("aground", "Aground", sortable: false, numeric: true),
-    column("takings", "Shillings", sortable: false, numeric: true),
-    column("cost", "Cost", sortable: false, hidden: this_week.current is none, numeric: true),
-    column("purse", "Purse", sortable: false, hidden: this_week.current is none, numeric: true),
-  ]
-  live table = data_table.table(
-    rows.map(row => line_for(row, this_week.current)),
-    line => line.boat.name,
-    @columns,
-  )
+    figures("landed", "Landed"),
+    figures("miles", "Miles sailed"),
+    figures("wears", "Wears"),
+    figures("aground", "Aground"),
+    figures("takings", "Shillings"),
+  ] + more_columns
+  live table = data_table.table(lines, line => line.boat.name, @columns)
 
   <data_table.Table table={@table} label="The boats, in order of arrival" class="standings">
     view cell(line, field) {
