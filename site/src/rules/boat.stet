@@ -73,22 +73,25 @@ fn Boat.sail_speed(self, wind: Wind) -> F64 {
 // Why an order to row would start nothing just now, or none if it would start a spell.
 pub fn Boat.refusal_to_row(self, wind: Wind, tide: F64) -> Refusal? {
   // A crew with a spell to spare always rows if that would gain more speed than the sail.
-  spec with_oars = @moved(@rowed_knots(wind), tide).1
-  spec would_help = with_oars > @knots and with_oars > @moved(@sailed_knots(wind), tide).1
+  spec with_oars = @step_at(@rowed_knots(wind), tide).knots
+  spec would_help = with_oars > @knots and with_oars > @step_at(@sailed_knots(wind), tide).knots
   claim (result is none) == (@oars.ticks_rowed is 0 | 300 and would_help)
 
   if @oars.are_out() { return :under_way }
   if @oars.spells_left() == 0 { return :none_left }
 
-  rowed = @moved(@rowed_knots(wind), tide).1
-  if rowed > @knots and rowed > @moved(@sailed_knots(wind), tide).1 { return none }
+  rowed = @step_at(@rowed_knots(wind), tide).knots
+  if rowed > @knots and rowed > @step_at(@sailed_knots(wind), tide).knots { return none }
 
   if @knots >= oars.knots { return :already_faster }
   if @is_aground { return :aground }
   if @off_wind(wind) <= sail.no_go { return :in_irons }
   if @rig is :swinging(_) { return :swinging }
 
-  if rowed == 0.0 { :blocked } else { :sail_is_faster }
+  // Here the oars would always move a boat that's free to move, so a stroke that gives no speed at
+  // all has been stopped by dry ground or the edge of the bay.
+  is_blocked = rowed == 0.0
+  if is_blocked { :blocked } else { :sail_is_faster }
 }
 
 // The boat as it is one tick later.
@@ -132,31 +135,31 @@ pub fn Boat.sailed(self, helm: Helm, wind: Wind, tide: F64) -> Boat {
 
   // Each tick of rowing is counted. On any other, the boat is moved by its sail alone.
   spec pulls = result.oars.ticks_rowed - @oars.ticks_rowed
-  spec under_sail = @moved(@sailed_knots(wind), tide)
-  claim pulls == 1
-    or (pulls == 0 and identical((result.place, result.knots, result.is_aground), under_sail))
+  spec under_sail = @step_at(@sailed_knots(wind), tide)
+  spec taken = Step { place: result.place, knots: result.knots, is_aground: result.is_aground }
+  claim pulls == 1 or (pulls == 0 and identical(taken, under_sail))
 
   // A spell can't be called off, and begins just when it's ordered and the mate doesn't refuse.
   claim (pulls == 1) == (@oars.are_out() or (helm.rows and @refusal_to_row(wind, tide) is none))
 
   // No spell is spent unless its first stroke gains speed, and more than the sail would have.
   claim if pulls == 1 and not @oars.are_out() {
-    result.knots > @knots and result.knots > under_sail.1
+    result.knots > @knots and result.knots > under_sail.knots
   }
 
   (rig, side) = @next_rig(helm, wind)
   is_rowed = @oars.are_out() or (helm.rows and @refusal_to_row(wind, tide) is none)
   free_knots = if is_rowed { @rowed_knots(wind) } else { @sailed_knots(wind) }
-  (place, knots, is_aground) = @moved(free_knots, tide)
+  step = @step_at(free_knots, tide)
   Boat {
-    place,
+    place: step.place,
     heading: @turned_toward(if @rig == :set { helm.course } else { wind.downwind() }),
-    knots,
+    knots: step.knots,
     sheet: @next_sheet(helm),
     side,
     baskets: @baskets,
     rig,
-    is_aground,
+    is_aground: step.is_aground,
     oars: if is_rowed { @oars.pulled() } else { @oars },
   }
 }
@@ -182,23 +185,28 @@ fn Boat.next_sheet(self, helm: Helm) -> Sheet {
   sail.sheet(@sheet + (helm.sheet - @sheet).clamp(-most, most))
 }
 
-// The next tick's speed under sail alone.
-fn Boat.sailed_knots(self, wind: Wind) -> Knots {
-  claim if @off_wind(wind) <= sail.no_go or @rig is :swinging(_) { result <= @knots }
-
+// No boat may gain speed in the red wedge, or while its yard is being swung. There this gives the
+// next tick's speed as it coasts, and anywhere else none.
+fn Boat.coasting_knots(self, wind: Wind) -> Knots? {
   if @off_wind(wind) <= sail.no_go { return slowed(@knots, 1.7) }
   if @rig is :swinging(_) { return slowed(@knots, 0.25) }
 
-  @settling_at(@sail_speed(wind))
+  none
 }
 
-// Where no boat may gain speed, the oars only keep the way that it has, up to their own speed.
+// The next tick's speed under sail alone, if the ground doesn't hold it back.
+fn Boat.sailed_knots(self, wind: Wind) -> Knots {
+  claim if @off_wind(wind) <= sail.no_go or @rig is :swinging(_) { result <= @knots }
+
+  @coasting_knots(wind) else @settling_at(@sail_speed(wind))
+}
+
+// The same, while it's being rowed. If it would otherwise coast, the oars only keep the way that it
+// has, up to their own speed.
 fn Boat.rowed_knots(self, wind: Wind) -> Knots {
   claim if @off_wind(wind) <= sail.no_go or @rig is :swinging(_) { result <= @knots }
 
-  if @off_wind(wind) <= sail.no_go or @rig is :swinging(_) {
-    return max(@sailed_knots(wind), min(@knots, oars.knots))
-  }
+  if @coasting_knots(wind) is some(coasting) { return max(coasting, min(@knots, oars.knots)) }
 
   @settling_at(max(@sail_speed(wind), oars.knots))
 }
@@ -213,23 +221,27 @@ fn slowed(knots: Knots, loss_per_minute: F64) -> Knots {
   Knots.of(knots - loss_per_minute * minutes_per_tick) else 0.0
 }
 
-// Gives the boat's next place, the speed at which it gets there, and whether it's then touching.
-fn Boat.moved(self, free_knots: Knots, tide: F64) -> (Vector, Knots, Bool) {
-  claim result.1 <= free_knots
+// Where one tick takes a boat, the speed at which it gets there, and whether it's then touching.
+data Step { place: Vector, knots: Knots, is_aground: Bool }
+
+// `free_knots` is the speed that it would have in deep, open water.
+fn Boat.step_at(self, free_knots: Knots, tide: F64) -> Step {
+  claim result.knots <= free_knots
 
   is_held_back = @is_aground and free_knots > dragging_knots
   knots: Knots = if is_held_back { dragging_knots } else { free_knots }
-  step = toward(@heading) * (knots * units_per_knot_minute * minutes_per_tick)
-  ahead = @place + step
+  ahead = @place + toward(@heading) * (knots * units_per_knot_minute * minutes_per_tick)
   if not bay.is_inside(ahead) {
-    return (@place, 0.0, tide - bay.bed_height(@place) < @draft())
+    return Step { place: @place, knots: 0.0, is_aground: tide - bay.bed_height(@place) < @draft() }
   }
 
   bed = bay.bed_height(ahead)
-  if tide - bed >= @draft() { return (ahead, knots, false) }
+  if tide - bed >= @draft() { return Step { place: ahead, knots, is_aground: false } }
 
   // Dry ground stops a boat, though one that the tide has left there can be dragged downhill.
-  if bed >= tide and bed > bay.bed_height(@place) { return (@place, 0.0, true) }
+  if bed >= tide and bed > bay.bed_height(@place) {
+    return Step { place: @place, knots: 0.0, is_aground: true }
+  }
 
-  (ahead, knots, true)
+  Step { place: ahead, knots, is_aground: true }
 }
