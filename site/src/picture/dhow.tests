@@ -135,7 +135,7 @@ test "the sail is drawn on the side where it hangs, and further out as it's ease
   var dhow = Boat(at(700.0, 900.0), 0.0, wind), reaches = List<F64>()
   for share in [0.0, 0.5, 1.0] {
     for _ in 0..120 {
-      dhow = dhow.sailed(Helm { course: 0.0, sheet: sail.sheet(share) }, wind, 50.0)
+      dhow = dhow.after_tick(Helm { course: 0.0, sheet: sail.sheet(share) }, wind, 50.0)
     }
 
     reaches.push((sail_shape(dhow, wind, 0.0).clew.x - dhow.place.x) * rightward)
@@ -153,7 +153,7 @@ test "a boat's bounds hold its sail, its pennant and its wedge, all through a we
   wind = Wind { from: bearing(F64(from)), knots: 15.0 }
   var dhow = Boat(at(700.0, 600.0), bearing(F64(heading)), wind)
   for tick in 0..400 {
-    dhow = dhow.sailed(Helm { course: dhow.heading, sheet: 1.0, wears: tick == 0 }, wind, 50.0)
+    dhow = dhow.after_tick(Helm { course: dhow.heading, sheet: 1.0, wears: tick == 0 }, wind, 50.0)
     (shape, box) = (sail_shape(dhow, wind, 0.0), bounds(dhow.place))
     tip = shape.peak - toward(wind.from) * (9.0 + 1.2 * 15.0)
     for point in [

@@ -1,4 +1,7 @@
-// The one dhow that everybody sails. Other files can only move it by `sailed`.
+// The one dhow that everybody sails. Other files can only move it by `after_tick`.
+//
+// The claims spell out their figures, such as 5 * 60 ticks for a spell and 1.2 knots aground, in
+// place of the named constants. That's on purpose, so that a slip in a constant fails a proof.
 import ./bay
 import ./clock { minutes_per_tick }
 import ./geometry { Bearing, Vector, bearing, toward, turn }
@@ -55,33 +58,36 @@ pub fn Boat.new(
 
 pub fn Boat.draft(self) -> F64 { weight.draft(@baskets) }
 
-// The speed in knots that it settles at, with its sail well trimmed and on the right side.
-pub fn Boat.best_speed(self, off_wind: F64, wind_knots: F64) -> F64 {
-  sail.best_speed(off_wind, wind_knots) * weight.pace(@baskets)
+// The speed that it settles at with its own load, if its sail is well trimmed and on the right
+// side.
+pub fn Boat.laden_top_knots(self, off_wind: F64, wind_knots: F64) -> F64 {
+  sail.usual_top_knots(off_wind, wind_knots) * weight.pace(@baskets)
 }
 
 pub fn Boat.wind_angle(self, wind: Wind) -> F64 { turn(@heading, wind.from) }
 pub fn Boat.off_wind(self, wind: Wind) -> F64 { @wind_angle(wind).abs() }
 
-// The speed in knots that the sail alone would settle it at, as that's set now.
-fn Boat.sail_speed(self, wind: Wind) -> F64 {
+// The speed that the sail alone would settle it at, as that's trimmed now.
+fn Boat.knots_as_trimmed(self, wind: Wind) -> F64 {
   angle = @wind_angle(wind)
   pull = sail.trim_pull(@sheet, angle.abs()) * sail.side_pull(@side, angle)
-  @best_speed(angle.abs(), wind.knots) * pull
+  @laden_top_knots(angle.abs(), wind.knots) * pull
 }
 
 // Why an order to row would start nothing just now, or none if it would start a spell.
 pub fn Boat.refusal_to_row(self, wind: Wind, tide: F64) -> Refusal? {
   // A crew with a spell to spare always rows if that would gain more speed than the sail.
-  spec with_oars = @step_at(@rowed_knots(wind), tide).knots
-  spec would_help = with_oars > @knots and with_oars > @step_at(@sailed_knots(wind), tide).knots
-  claim (result is none) == (@oars.ticks_rowed is 0 | 300 and would_help)
+  spec with_oars = @step_at(@next_knots_under_oars(wind), tide).knots
+  spec would_help =
+    with_oars > @knots and with_oars > @step_at(@next_knots_under_sail(wind), tide).knots
+  spec has_spell_ready = @oars.ticks_rowed == 0 or @oars.ticks_rowed == 5 * 60
+  claim (result is none) == (has_spell_ready and would_help)
 
   if @oars.are_out() { return :under_way }
   if @oars.spells_left() == 0 { return :none_left }
 
-  rowed = @step_at(@rowed_knots(wind), tide).knots
-  if rowed > @knots and rowed > @step_at(@sailed_knots(wind), tide).knots { return none }
+  rowed = @step_at(@next_knots_under_oars(wind), tide).knots
+  if rowed > @knots and rowed > @step_at(@next_knots_under_sail(wind), tide).knots { return none }
 
   if @knots >= oars.knots { return :already_faster }
   if @is_aground { return :aground }
@@ -95,7 +101,7 @@ pub fn Boat.refusal_to_row(self, wind: Wind, tide: F64) -> Refusal? {
 }
 
 // The boat as it is one tick later.
-pub fn Boat.sailed(self, helm: Helm, wind: Wind, tide: F64) -> Boat {
+pub fn Boat.after_tick(self, helm: Helm, wind: Wind, tide: F64) -> Boat {
   // No boat gains speed pointing straight upwind, or anywhere near it, even under oars.
   claim if @heading == wind.from { result.knots <= @knots }
   claim if @off_wind(wind) <= sail.no_go { result.knots <= @knots }
@@ -115,7 +121,7 @@ pub fn Boat.sailed(self, helm: Helm, wind: Wind, tide: F64) -> Boat {
   // A boat that's touching the bottom can only scrape along.
   claim if @is_aground { result.knots <= 1.2 }
 
-  // The sail only changes side after a swing of three seconds, which counts up a tick at a time
+  // The sail only changes side after a swing of three minutes, which counts up a tick at a time
   // from 0, and during which the boat gains no speed.
   claim if result.side != @side { @rig is :swinging(done) and done + 1 >= 3 * 60 }
   claim if result.rig is :swinging(done) {
@@ -135,7 +141,7 @@ pub fn Boat.sailed(self, helm: Helm, wind: Wind, tide: F64) -> Boat {
 
   // Each tick of rowing is counted. On any other, the boat is moved by its sail alone.
   spec pulls = result.oars.ticks_rowed - @oars.ticks_rowed
-  spec under_sail = @step_at(@sailed_knots(wind), tide)
+  spec under_sail = @step_at(@next_knots_under_sail(wind), tide)
   spec taken = Step { place: result.place, knots: result.knots, is_aground: result.is_aground }
   claim pulls == 1 or (pulls == 0 and identical(taken, under_sail))
 
@@ -149,7 +155,7 @@ pub fn Boat.sailed(self, helm: Helm, wind: Wind, tide: F64) -> Boat {
 
   (rig, side) = @next_rig(helm, wind)
   is_rowed = @oars.are_out() or (helm.rows and @refusal_to_row(wind, tide) is none)
-  free_knots = if is_rowed { @rowed_knots(wind) } else { @sailed_knots(wind) }
+  free_knots = if is_rowed { @next_knots_under_oars(wind) } else { @next_knots_under_sail(wind) }
   step = @step_at(free_knots, tide)
   Boat {
     place: step.place,
@@ -174,7 +180,8 @@ fn Boat.next_rig(self, helm: Helm, wind: Wind) -> (Rig, Side) {
   }
 }
 
-// The rudder bites better with speed, but an oar can pull round even a boat that has stopped.
+// The rudder bites better with speed, but even a boat that has stopped can be turned. That has
+// nothing to do with rowing, and uses no spell.
 fn Boat.turned_toward(self, course: Bearing) -> Bearing {
   most = (32.0 + 6.0 * min(@knots, 5.0)) * minutes_per_tick
   bearing(@heading + turn(@heading, course).clamp(-most, most))
@@ -195,20 +202,20 @@ fn Boat.coasting_knots(self, wind: Wind) -> Knots? {
 }
 
 // The next tick's speed under sail alone, if the ground doesn't hold it back.
-fn Boat.sailed_knots(self, wind: Wind) -> Knots {
+fn Boat.next_knots_under_sail(self, wind: Wind) -> Knots {
   claim if @off_wind(wind) <= sail.no_go or @rig is :swinging(_) { result <= @knots }
 
-  @coasting_knots(wind) else @settling_at(@sail_speed(wind))
+  @coasting_knots(wind) else @settling_at(@knots_as_trimmed(wind))
 }
 
 // The same, while it's being rowed. If it would otherwise coast, the oars only keep the way that it
 // has, up to their own speed.
-fn Boat.rowed_knots(self, wind: Wind) -> Knots {
+fn Boat.next_knots_under_oars(self, wind: Wind) -> Knots {
   claim if @off_wind(wind) <= sail.no_go or @rig is :swinging(_) { result <= @knots }
 
   if @coasting_knots(wind) is some(coasting) { return max(coasting, min(@knots, oars.knots)) }
 
-  @settling_at(max(@sail_speed(wind), oars.knots))
+  @settling_at(max(@knots_as_trimmed(wind), oars.knots))
 }
 
 fn Boat.settling_at(self, settled: F64) -> Knots {

@@ -7,7 +7,7 @@ const flood = 50.0
 
 fn held(boat: Boat, helm: Helm, ticks: Int, tide: F64 = flood) -> Boat {
   var later = boat
-  for _ in 0..ticks { later = later.sailed(helm, from_town, tide) }
+  for _ in 0..ticks { later = later.after_tick(helm, from_town, tide) }
   later
 }
 
@@ -50,10 +50,10 @@ test "turning through the wind leaves the sail against the mast, at about half s
 
 test "wearing round takes time, and room downwind" {
   before = at_full_speed(55.0)
-  var boat = before.sailed(Helm { ..trimmed(305.0), wears: true }, from_town, flood)
+  var boat = before.after_tick(Helm { ..trimmed(305.0), wears: true }, from_town, flood)
   var ticks = 0
   while boat.side == :starboard {
-    boat = boat.sailed(trimmed(305.0), from_town, flood)
+    boat = boat.after_tick(trimmed(305.0), from_town, flood)
     ticks += 1
     if boat.rig is :swinging(_) { expect boat.off_wind(from_town) >= 165.0 }
   }
@@ -78,7 +78,7 @@ test "a boat can't sail out of the picture" {
 test "a boat covers the ground that its speed says, afloat or dragging" {
   var boat = Boat(at(60.0, 575.0), 90.0, from_town), ticks_dragging = 0
   for _ in 0..1800 {
-    next = boat.sailed(trimmed(90.0), from_town, 3.0)
+    next = boat.after_tick(trimmed(90.0), from_town, 3.0)
 
     // A mile is 141 units, and an hour is 3,600 ticks.
     expect (boat.place.distance_to(next.place) / 141.0 * 3600.0).is_near(next.knots, 1e-9)
@@ -97,13 +97,13 @@ test "no helm gets a boat through a wear without running downwind" (from: Degree
   var boat = Boat(at(750.0, 600.0), bearing(F64(from)), from_town), ticks_running = 0
   side = boat.side
   for _ in 0..600 {
-    next = boat.sailed(helm, from_town, flood)
+    next = boat.after_tick(helm, from_town, flood)
     if next.side != side { break }
     if next.off_wind(from_town) >= 165.0 and next.place.y > boat.place.y { ticks_running += 1 }
     boat = next
   }
 
-  expect boat.sailed(helm, from_town, flood).side != side
+  expect boat.after_tick(helm, from_town, flood).side != side
   expect ticks_running >= 180
 }
 
@@ -119,7 +119,7 @@ test "a boat that the edge has stopped can sail off again, even from a corner in
   wind = Wind { from: bearing(inward), knots: 9.0 }
   helm = Helm { course: bearing(inward + each(-43.0, 43.0)), sheet: 0.0 }
   var boat = Boat(corner, wind.downwind(), wind)
-  for _ in 0..1200 { boat = boat.sailed(helm, wind, flood) }
+  for _ in 0..1200 { boat = boat.after_tick(helm, wind, flood) }
   expect boat.place.distance_to(corner) > 40.0
 }
 
@@ -133,7 +133,7 @@ test "where four baskets settle at 7.5 knots, six settle at 6.9, and two at 8.1"
   (baskets, knots) = each((2, 8.1), (4, 7.5), (6, 6.9))
   wind = Wind { from: 0.0, knots: 7.5 * 9.0 / 5.5 }
   var boat = Boat(at(300.0, 400.0), 120.0, wind, baskets: baskets)
-  for _ in 0..1200 { boat = boat.sailed(trimmed(120.0), wind, flood) }
+  for _ in 0..1200 { boat = boat.after_tick(trimmed(120.0), wind, flood) }
   expect boat.knots.is_near(knots, 0.001)
 }
 
@@ -166,7 +166,7 @@ fn passage(baskets: Baskets) -> Text {
   for course in [bearing(60.0), 10.0, 300.0, 120.0, 90.0, 90.0, 200.0, 100.0] {
     for tick in 0..400 {
       helm = Helm { course, sheet: 0.4, wears: course == 200.0 and tick == 0 }
-      boat = boat.sailed(helm, light, 2.0)
+      boat = boat.after_tick(helm, light, 2.0)
       if boat.is_aground { touches += 1 }
     }
   }

@@ -7,7 +7,7 @@ fn logged(start: Vector, ticks: Int, wears_at: List<Int> = []) -> Logbook {
   wind = Wind { from: 0.0, knots: 9.0 }
   var dhow = Boat(start, 90.0, wind), log = Logbook(start)
   for tick in 1..=ticks {
-    next = dhow.sailed(Helm { course: 90.0, sheet: 0.35, wears: wears_at.has(tick) }, wind, 3.0)
+    next = dhow.after_tick(Helm { course: 90.0, sheet: 0.35, wears: wears_at.has(tick) }, wind, 3.0)
     log.record(tick, dhow, next)
     dhow = next
   }

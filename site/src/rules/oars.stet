@@ -1,4 +1,7 @@
 // A crew's two spells at the oars.
+//
+// The claims spell out two spells of 5 * 60 ticks, in place of `spells` and `spell_ticks`. That's
+// on purpose, so that a slip in a constant fails a proof.
 import ./clock
 
 // A boat that's being rowed settles at no less than this, whatever its load.

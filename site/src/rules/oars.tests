@@ -17,7 +17,7 @@ fn steering(course: Bearing, rows: Bool = false) -> Helm {
 
 fn held(dhow: Boat, helm: Helm, ticks: Int, wind: Wind = light_air, tide: F64 = flood) -> Boat {
   var later = dhow
-  for _ in 0..ticks { later = later.sailed(helm, wind, tide) }
+  for _ in 0..ticks { later = later.after_tick(helm, wind, tide) }
   later
 }
 
@@ -48,7 +48,7 @@ test "if the breeze fills in during a spell, the boat goes just as it would unde
 test "a crew that's told to row on every tick rows for just ten minutes" {
   var dhow = reaching(), gains = 0
   for _ in 0..1800 {
-    next = dhow.sailed(steering(90.0, rows: true), light_air, flood)
+    next = dhow.after_tick(steering(90.0, rows: true), light_air, flood)
     if next.knots > max(dhow.knots, 2.27) { gains += 1 }
     dhow = next
   }
@@ -102,6 +102,6 @@ test "an order that's refused has its own reason, and changes nothing" {
   why = Refusal.all[each(0..Refusal.all.size)]
   (dhow, wind, tide) = plight(why)
   expect dhow.refusal_to_row(wind, tide) == why
-  expect dhow.sailed(steering(90.0, rows: true), wind, tide)
-    == dhow.sailed(steering(90.0), wind, tide)
+  expect dhow.after_tick(steering(90.0, rows: true), wind, tide)
+    == dhow.after_tick(steering(90.0), wind, tide)
 }

@@ -229,7 +229,7 @@ pub fn Race.advance(edit self, players_helm: Helm) {
     } else {
       identical(
         @entrants[i].boat,
-        entrant.boat.sailed(
+        entrant.boat.after_tick(
           before.helm_for(entrant, players_helm),
           before.wind_at(entrant.boat.place),
           before.tide(),
@@ -260,16 +260,16 @@ pub fn Race.advance(edit self, players_helm: Helm) {
 
   if @is_over() { return }
 
-  @entrants = @entrants.map(entrant => @sailed(entrant, players_helm))
+  @entrants = @entrants.map(entrant => @entrant_after_tick(entrant, players_helm))
   @tick += 1
   land_arrivals(edit @market, @entrants, @tick)
 }
 
-fn Race.sailed(self, entrant: Entrant, players_helm: Helm) -> Entrant {
+fn Race.entrant_after_tick(self, entrant: Entrant, players_helm: Helm) -> Entrant {
   if @market.has_landed(entrant.crew) { return entrant }
 
   helm = @helm_for(entrant, players_helm)
-  dhow = entrant.boat.sailed(helm, @wind_at(entrant.boat.place), @tide())
+  dhow = entrant.boat.after_tick(helm, @wind_at(entrant.boat.place), @tide())
   var next = Entrant { ..entrant, boat: dhow, helm }
   next.log.record(@tick + 1, entrant.boat, dhow)
   next

@@ -38,7 +38,7 @@ fn without_oars(number: Int) -> Race {
       if race.market.has_landed(entrant.crew) { return entrant }
 
       helm = Helm { ..race.helm_for(entrant, Helm { course: 180.0, sheet: 1.0 }), rows: false }
-      dhow = entrant.boat.sailed(helm, race.wind_at(entrant.boat.place), race.tide())
+      dhow = entrant.boat.after_tick(helm, race.wind_at(entrant.boat.place), race.tide())
       Entrant { ..entrant, boat: dhow, helm }
     })
 

@@ -101,7 +101,7 @@ fn onward(from: Waypoint, outlook: Outlook) -> List<Waypoint> {
 
 fn after_leg(own: Boat, from: Waypoint, heading: Bearing, wind: Wind) -> Waypoint {
   angle = turn(heading, wind.from)
-  knots = max(0.1, own.best_speed(angle.abs(), wind.knots) * sail.side_pull(from.side, angle))
+  knots = max(0.1, own.laden_top_knots(angle.abs(), wind.knots) * sail.side_pull(from.side, angle))
   sailing = leg_length / (knots * boat.units_per_knot_minute)
   turning = turning_delay(turn(from.heading, wind.from), angle)
   Waypoint {
@@ -122,7 +122,7 @@ fn turning_delay(old_angle: F64, new_angle: F64) -> F64 {
 fn after_wearing(own: Boat, from: Waypoint, wind: Wind) -> Waypoint {
   bearing_away = turn(from.heading, wind.downwind())
   arc = toward(from.heading + bearing_away / 2.0) * (bearing_away.abs() / 6.5)
-  run = own.best_speed(180.0, wind.knots) * boat.units_per_knot_minute
+  run = own.laden_top_knots(180.0, wind.knots) * boat.units_per_knot_minute
     * clock.minutes(boat.swing_ticks)
   Waypoint {
     place: from.place + arc + toward(wind.downwind()) * run,

@@ -36,8 +36,8 @@ const polar = [
   (180.0, 0.8),
 ]
 
-// The speed in knots that a well-sailed boat settles at, with the usual load.
-pub fn best_speed(off_wind: F64, wind_knots: F64) -> F64 {
+// The speed that a well-sailed boat settles at, with the usual load.
+pub fn usual_top_knots(off_wind: F64, wind_knots: F64) -> F64 {
   polar_share(off_wind) * 13.0 * wind_knots / (wind_knots + 9.0)
 }
 

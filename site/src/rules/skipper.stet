@@ -47,7 +47,7 @@ fn is_worth_rowing(outlook: Outlook, course: Bearing, home_at: F64) -> Bool {
   if own.is_aground or turn(own.heading, course).abs() > 30.0 { return false }
 
   angle = turn(course, wind.from)
-  under_sail = own.best_speed(angle.abs(), wind.knots) * sail.side_pull(own.side, angle)
+  under_sail = own.laden_top_knots(angle.abs(), wind.knots) * sail.side_pull(own.side, angle)
   is_near_home =
     home_at - outlook.minute <= clock.minutes(own.oars.spells_left() * oars.spell_ticks)
   under_sail < (if is_near_home { oars.knots } else { crawling_knots })

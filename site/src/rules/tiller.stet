@@ -87,7 +87,7 @@ pub fn Tiller.rehearse_wear(
   tiller.order_wear(ghost, wind)
   for tick in 0..20 * clock.ticks_per_minute {
     tide = bay.tide(high_water, minute + clock.minutes(tick))
-    ghost = ghost.sailed(tiller.next_helm(ghost), wind, tide)
+    ghost = ghost.after_tick(tiller.next_helm(ghost), wind, tide)
     rehearsal.path.push(ghost.place)
     is_at_edge = not bay.is_inside(ghost.place + toward(ghost.heading))
     if ghost.is_aground or is_at_edge { rehearsal.lacks_room = true }

@@ -111,7 +111,7 @@ test "if the wind holds, a rehearsal warns of just the wears that touch, at any 
 
   tiller.order_wear(dhow, wind)
   for tick in 0..rehearsal.path.size - 1 {
-    dhow = dhow.sailed(tiller.next_helm(dhow), wind, bay.tide(3.5, minute + F64(tick) / 60.0))
+    dhow = dhow.after_tick(tiller.next_helm(dhow), wind, bay.tide(3.5, minute + F64(tick) / 60.0))
     if dhow.is_aground { has_touched = true }
   }
 
@@ -125,7 +125,7 @@ test "a steering key that's still down when a wear is ordered doesn't leave the 
   tiller.order_wear(dhow, breeze)
   for tick in 0..600 {
     if tick == 1 { tiller.release(:right) }
-    dhow = dhow.sailed(tiller.next_helm(dhow), breeze, 50.0)
+    dhow = dhow.after_tick(tiller.next_helm(dhow), breeze, 50.0)
   }
 
   expect dhow.side == :port and sail.side_pull(dhow.side, dhow.wind_angle(breeze)) == 1.0
@@ -143,7 +143,7 @@ test "at any moment of a wear, a touch on a key only nudges the course that foll
   var tiller = Tiller(Helm { course: dhow.heading, sheet: 0.5 })
   tiller.order_wear(dhow, breeze)
   promised = tiller.helm.course
-  for _ in 0..touched_at { dhow = dhow.sailed(tiller.next_helm(dhow), breeze, 50.0) }
+  for _ in 0..touched_at { dhow = dhow.after_tick(tiller.next_helm(dhow), breeze, 50.0) }
 
   tiller.hold(key)
   nudge = match key.control {
@@ -160,11 +160,11 @@ test "an order to row is given once, and a rehearsed wear allows for the rest of
   var tiller = steady(), dhow = Boat(at(700.0, 500.0), 70.0, calm)
   unrowed = tiller.rehearse_wear(dhow, calm, 50.0, 0.0).path
   tiller.order_rowing()
-  dhow = dhow.sailed(tiller.next_helm(dhow), calm, 50.0)
+  dhow = dhow.after_tick(tiller.next_helm(dhow), calm, 50.0)
   expect dhow.oars.are_out() and not tiller.helm.rows
 
   path = tiller.rehearse_wear(dhow, calm, 50.0, 0.0).path
   tiller.order_wear(dhow, calm)
-  for _ in 1..path.size { dhow = dhow.sailed(tiller.next_helm(dhow), calm, 50.0) }
+  for _ in 1..path.size { dhow = dhow.after_tick(tiller.next_helm(dhow), calm, 50.0) }
   expect dhow.place == path.last() and dhow.place.distance_to(unrowed[unrowed.size - 1]) > 15.0
 }
