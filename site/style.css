@@ -1,27 +1,36 @@
 @import "stet/look";
 
+/* This is --gold. The palette is worked out as the site is built, so it can't take a variable. */
 @palette { color: #ffc94d; gray: cool }
 
 :root {
+  --gold: #ffc94d;
+  --navy-channels: 18 21 46;
+  --navy: rgb(var(--navy-channels));
+  --panel-width: 19.5rem;
   --font-heading: "Iowan Old Style", "Palatino Linotype", Palatino, Georgia, serif;
   color-scheme: dark;
 }
 
 main.dark {
-  --background: #12152e;
+  --background: var(--navy);
   --card: #1d2143;
-  --popover: #1d2143;
+  --popover: var(--card);
   --muted: #272c55;
   --border: #353b68;
   --foreground: #fbf1df;
   --muted-foreground: #b4b6d6;
 }
 
-body { margin: 0; background: #12152e }
+body { margin: 0; background: var(--navy) }
 main { color: var(--foreground); background: var(--background) }
 
-/* This leaves out the notice that a save failed, which has its own colors. */
+/* The look's ordinary buttons are gray, so this makes them blue like the rest of the page. It leaves
+   out the kinds that have another fill or none, and a table's headings. It lists the screens' parts
+   to miss the notice of a failed save, which has its own colors, and :where() keeps that list from
+   adding to the rule's weight. */
 :where(.title, aside, .stage, .row, .closing, .toasts) button:not(.primary, .ghost, .plain, th *) { background: var(--muted) }
+
 h1, h2, h3, p, dl, dd { margin: 0 }
 
 /* A finger on a button can scroll, but can't be half of a pinch, which would end in a press. */
@@ -30,7 +39,7 @@ button { touch-action: pan-x pan-y }
 /* The first screen. */
 .title { display: grid; grid-template-columns: minmax(0, 1fr) min(27rem, 55vw); min-height: 100dvh }
 .title section { display: grid; align-content: center; gap: 0.7rem; padding: 1.2rem 2.2rem }
-.title h1 { color: #ffc94d; font-size: clamp(2rem, 6vmin, 2.9rem); line-height: 1.05 }
+.title h1 { color: var(--gold); font-size: clamp(2rem, 6vmin, 2.9rem); line-height: 1.05 }
 .poster { position: absolute; width: 100%; height: 100% }
 .chooser { display: grid; grid-template-columns: 5.4rem 1fr 1fr; align-items: end; gap: 0.5rem; margin-top: 0.4rem }
 .chooser :is(input, button) { align-self: end; width: 100%; height: 2.8rem; font-size: 1.1rem }
@@ -41,10 +50,10 @@ button { touch-action: pan-x pan-y }
 .refusal { color: #ffa79c; font-size: 0.8rem }
 
 /* The race: the bay fills the window, beside one narrow panel. */
-.voyage { display: grid; grid-template: minmax(0, 1fr) / minmax(0, 1fr) 19.5rem; height: 100dvh }
+.voyage { display: grid; grid-template: minmax(0, 1fr) / minmax(0, 1fr) var(--panel-width); height: 100dvh }
 .stage { position: relative; user-select: none }
 .bay { position: absolute; width: 100%; height: 100%; touch-action: none; cursor: crosshair }
-.zoom { position: absolute; right: 0.6rem; top: 0.8rem; background: var(--card) }
+.zoom { position: absolute; right: 0.6rem; top: 0.8rem }
 
 .callout {
   position: absolute;
@@ -56,7 +65,7 @@ button { touch-action: pan-x pan-y }
   margin-inline: auto;
   padding: 0.5rem 1rem;
   border-radius: 0.9rem;
-  background: rgb(18 21 46 / 0.78);
+  background: rgb(var(--navy-channels) / 0.78);
   font-size: 1.05rem;
   pointer-events: none;
   transition: background 0.2s;
@@ -86,7 +95,7 @@ aside h2 { font-size: 1.15rem }
 .instruments dd { font-size: 1rem; font-weight: 600; font-variant-numeric: tabular-nums }
 .yard, #spells { margin-top: -0.3rem; text-align: center }
 #spells { color: var(--foreground) }
-.helm .rowing { box-shadow: inset 0 0 0 2px #ffc94d; color: #ffc94d }
+.helm .rowing { box-shadow: inset 0 0 0 2px var(--gold); color: var(--gold) }
 
 /* The slider's own track is hidden, so that the one with the green band shows through. */
 .trim { grid-column: 1 / -1; position: relative }
@@ -123,13 +132,13 @@ aside h2 { font-size: 1.15rem }
 .order small, .order s { color: var(--muted-foreground) }
 .order small { font-size: 0.72rem }
 .dot { display: inline-block; width: 0.65rem; height: 0.65rem; border-radius: 50% }
-.tally { flex: none; width: 1rem; height: 1rem; color: #12152e; font-size: 0.75rem; font-weight: 700; line-height: 1rem; text-align: center }
+.tally { flex: none; width: 1rem; height: 1rem; color: var(--navy); font-size: 0.75rem; font-weight: 700; line-height: 1rem; text-align: center }
 .toasts { --toasts-inset: auto auto 1rem 1rem }
 
 .lessons { display: grid; gap: 0.8rem; margin: 1rem 0; padding: 0; list-style: none }
 .lessons li { display: flex; gap: 0.7rem; margin: 0 }
 .lessons svg { flex: none; width: 1.3rem; height: 1.3rem; margin-top: 0.1rem }
-.lessons svg, .lessons b { color: #ffc94d }
+.lessons svg, .lessons b { color: var(--gold) }
 
 /* In a pause only the lessons scroll, so that the heading and the buttons are always in view.
    Scrolling goes by whole pixels, and could cut off a fraction of the last line but for the padding. */
@@ -143,7 +152,7 @@ dialog .lessons { padding-bottom: 1px; overflow-y: auto }
 }
 
 /* Loading. The cost, any refusal and the way out stay in view while the orders scroll. */
-.quay { grid-template-columns: minmax(0, 1fr) min(26rem, max(19.5rem, 45vw)) }
+.quay { grid-template-columns: minmax(0, 1fr) min(26rem, max(var(--panel-width), 45vw)) }
 .quay aside { gap: 0.6rem; padding-bottom: 0 }
 .quay .bay { touch-action: auto; cursor: default }
 .quay h1 { outline: none }
@@ -172,16 +181,16 @@ dialog .lessons { padding-bottom: 1px; overflow-y: auto }
   padding: 1rem 1.5rem;
 }
 .verdict { grid-row: span 2; display: grid; align-content: center; gap: 0.6rem }
-.verdict h1, .week-end h1 { color: #ffc94d; font-size: 2.3rem; outline: none }
+.verdict h1, .week-end h1 { color: var(--gold); font-size: 2.3rem; outline: none }
 .verdict .row { margin-top: 0.6rem }
 .receipt { margin: 0.6rem 0 0; padding: 0; list-style: none }
 .receipt li { display: flex; justify-content: space-between; margin: 0; padding: 0.55rem 0; border-top: 1px solid var(--border) }
 .receipt i { color: var(--muted-foreground) }
-.receipt .total { color: #ffc94d; font-size: 1.35rem }
+.receipt .total { color: var(--gold); font-size: 1.35rem }
 #chart { display: block; width: 100%; height: auto; border-radius: 0.5rem }
 .timeline { display: grid; grid-template-columns: 6.2rem 1fr auto; align-items: center; gap: 0.8rem; margin: 0.6rem 0 0.3rem; font-variant-numeric: tabular-nums }
 .timeline input { width: 100% }
-.standings, .standings tr { --row-background: #12152e; background: #12152e }
+.standings, .standings tr { --row-background: var(--navy); background: var(--navy) }
 
 .week-end { display: grid; grid-template-columns: minmax(0, 60rem); place-content: center; gap: 0.8rem; min-height: 100dvh; padding: 1rem }
 
@@ -191,7 +200,7 @@ dialog .lessons { padding-bottom: 1px; overflow-y: auto }
   .week-end h1 { font-size: clamp(1.4rem, 6vmin, 2.3rem) }
   .week-end :is(table, thead, tbody) { display: block; width: 100%; min-width: 0 }
   .week-end tr { display: grid; grid-template-columns: repeat(5, minmax(0, 1fr)); padding: 0.25rem 0; border-bottom: 1px solid var(--border) }
-  .week-end tr > :nth-child(n) { position: static; width: auto; min-width: 0; height: auto; padding: 0; border: 0; box-shadow: none; font-size: 0.75rem; white-space: normal }
+  .week-end tr > * { position: static; width: auto; min-width: 0; height: auto; padding: 0; border: 0; box-shadow: none; font-size: 0.75rem; white-space: normal }
   .week-end tr > :nth-child(1) { grid-area: 1 / 1 / auto / 3 }
   .week-end tr > :nth-child(2) { grid-area: 1 / 3 }
   .week-end tr > :last-child { grid-area: 1 / 4 / auto / 6 }
@@ -224,7 +233,7 @@ dialog .lessons { padding-bottom: 1px; overflow-y: auto }
   .helm button { grid-row: span 2; padding-inline: 0; white-space: nowrap }
   .helm button svg { display: none }
   .yard, #spells { margin: 0; line-height: 1rem; text-align: right }
-  .toasts { --toasts-inset: auto 0 0 auto; gap: 0; width: 19.5rem; max-width: none; padding: 0 }
+  .toasts { --toasts-inset: auto 0 0 auto; gap: 0; width: var(--panel-width); max-width: none; padding: 0 }
   .toasts > * { gap: 0 }
   .toast {
     width: 100%;
@@ -235,7 +244,7 @@ dialog .lessons { padding-bottom: 1px; overflow-y: auto }
     border-radius: 0;
     background: #ffe2a0;
     box-shadow: none;
-    color: #12152e;
+    color: var(--navy);
     font-size: 0.8rem;
     line-height: 1rem;
     pointer-events: none;
