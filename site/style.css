@@ -135,20 +135,22 @@ aside h2 { font-size: 1.15rem }
 .tally { flex: none; width: 1rem; height: 1rem; color: var(--navy); font-size: 0.75rem; font-weight: 700; line-height: 1rem; text-align: center }
 .toasts { --toasts-inset: auto auto 1rem 1rem }
 
+/* The lessons, on the first screen and in a pause. */
 .lessons { display: grid; gap: 0.8rem; margin: 1rem 0; padding: 0; list-style: none }
 .lessons li { display: flex; gap: 0.7rem; margin: 0 }
 .lessons svg { flex: none; width: 1.3rem; height: 1.3rem; margin-top: 0.1rem }
 .lessons svg, .lessons b { color: var(--gold) }
 
-/* In a pause only the lessons scroll, so that the heading and the buttons are always in view.
-   Scrolling goes by whole pixels, and could cut off a fraction of the last line but for the padding. */
-dialog:has(.lessons) { display: flex; flex-direction: column }
-dialog .lessons { padding-bottom: 1px; overflow-y: auto }
+/* The pause. Only its lessons scroll, so that the heading and the buttons are always in view.
+   Scrolling goes by whole pixels, and could cut off a fraction of the last line but for the padding.
+   Where there's no strip of news to keep clear of, it has the browser's own limit on its height. */
+.pause { display: flex; flex-direction: column; max-height: var(--height-clear-of-news, revert) }
+.pause .lessons { padding-bottom: 1px; overflow-y: auto }
 .pause-heading { display: flex; align-items: baseline; justify-content: space-between; margin: 0; font-size: 0.8rem }
 
 @media (max-height: 42rem) {
-  dialog:has(.lessons) { padding: 0.8rem }
-  dialog .lessons { gap: 0.4rem; margin: 0.6rem 0; font-size: 0.8rem; line-height: 1.3 }
+  .pause { padding: 0.8rem }
+  .pause .lessons { gap: 0.4rem; margin: 0.6rem 0; font-size: 0.8rem; line-height: 1.3 }
 }
 
 /* Loading. The cost, any refusal and the way out stay in view while the orders scroll. */
@@ -192,10 +194,20 @@ dialog .lessons { padding-bottom: 1px; overflow-y: auto }
 .timeline input { width: 100% }
 .standings, .standings tr { --row-background: var(--navy); background: var(--navy) }
 
+/* The boats start in the chart's bottom corners, so its buttons go over the land. */
+.chart .zoomable-buttons { inset: 0.4rem 0.4rem auto auto }
+
+/* The week's table. */
 .week-end { display: grid; grid-template-columns: minmax(0, 60rem); place-content: center; gap: 0.8rem; min-height: 100dvh; padding: 1rem }
 
-/* Where eight columns won't fit, each boat has its place and purse on one line, and its evenings on the next. */
+/* The blocks from here on override the rules above, so they have to come after them. Among
+   themselves, their order matters only where a comment says so. */
+
+/* Narrow windows. */
 @media (max-width: 58rem) {
+  .closing { grid-template-columns: minmax(0, 1fr); gap: 1.2rem; padding: 1rem }
+
+  /* Eight columns won't fit, so each boat has its place and purse on one line, and its evenings on the next. */
   .week-end { gap: 0.5rem; padding: 0.5rem 0.75rem }
   .week-end h1 { font-size: clamp(1.4rem, 6vmin, 2.3rem) }
   .week-end :is(table, thead, tbody) { display: block; width: 100%; min-width: 0 }
@@ -207,23 +219,22 @@ dialog .lessons { padding-bottom: 1px; overflow-y: auto }
   .week-end tr > :is(:nth-child(-n + 2), :last-child) { font-size: 1rem; font-weight: 600 }
 }
 
-/* The boats start in the chart's bottom corners, so its buttons go over the land. */
-.chart .zoomable-buttons { inset: 0.4rem 0.4rem auto auto }
-
-@media (max-width: 58rem) {
-  .closing { grid-template-columns: minmax(0, 1fr); gap: 1.2rem; padding: 1rem }
-}
-
-@media (max-aspect-ratio: 1) {
-  .title { grid-template: 46dvh auto / minmax(0, 1fr) }
-  .voyage { grid-template: minmax(16rem, calc(100dvh - 16rem)) auto / minmax(0, 1fr); height: auto }
-  .quay { grid-template-rows: min(67vw, 40dvh) auto }
-  .quay aside { overflow: visible }
-  .callout { font-size: 0.9rem }
-}
-
-/* On a phone the helm closes up, which leaves three lines beneath it for the news, off the bay and a pause's buttons. */
+/* Phones, either way up. The helm closes up, and the news goes in a strip beneath it, off the bay. */
 @media (max-aspect-ratio: 1), (max-height: 37.5rem) {
+  :root {
+    /* The strip has a line for each of the three rivals. */
+    --news-line: 1rem;
+    --news-height: calc(3 * var(--news-line));
+
+    /* This is room for the heading and the helm, as the rules below size them. It doesn't set their
+       height, so it has to be raised if they grow. */
+    --helm-height: 13rem;
+
+    /* A pause is centered, so it gives up as much at the top as at the bottom. The strip may lie over
+       0.75rem of it, since that's less than its padding. */
+    --height-clear-of-news: calc(100% - 2 * (var(--news-height) - 0.75rem));
+  }
+
   aside { gap: 0.35rem; padding: 0.35rem 0.8rem }
   aside h1 { font-size: 1rem; white-space: nowrap }
   [role="timer"] { font-size: 1.25rem }
@@ -246,14 +257,27 @@ dialog .lessons { padding-bottom: 1px; overflow-y: auto }
     box-shadow: none;
     color: var(--navy);
     font-size: 0.8rem;
-    line-height: 1rem;
+    line-height: var(--news-line);
     pointer-events: none;
   }
   .toast button { display: none }
-  dialog:has(.lessons) { max-height: calc(100% - 4.5rem) }
 }
 
+/* Upright windows, where the panel goes under the picture. These get the block above too, and this
+   one has to follow it to widen the strip. */
 @media (max-aspect-ratio: 1) {
+  .title { grid-template: 46dvh auto / minmax(0, 1fr) }
+
+  /* The bay takes all of the window that the helm and the news don't need, unless that's too little to sail in. */
+  .voyage {
+    --least-bay-height: 16rem;
+    grid-template: minmax(var(--least-bay-height), calc(100dvh - var(--helm-height) - var(--news-height))) auto / minmax(0, 1fr);
+    height: auto;
+  }
+
+  .quay { grid-template-rows: min(67vw, 40dvh) auto }
+  .quay aside { overflow: visible }
+  .callout { font-size: 0.9rem }
   .toasts { width: 100% }
 }
 

@@ -63,6 +63,7 @@ pub view Lessons(has_week: Bool = false) {
 
 pub view Paused() {
   <dialog.Dialog
+    class="pause"
     aria-label="Paused"
     on.close={game.end_pause()}
     on.keydown={keys.press_in_pause(event)}
