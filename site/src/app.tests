@@ -1,5 +1,8 @@
-import test_tabs { css, open_blank_tab, wait }
-import ./helpers { at_the_start, mate, reading, sail_until, text_of, the_bay, under_way }
+import test_tabs { css, wait }
+import ./helpers {
+  at_the_start, mate, on_a_phone, reading, sail_until, text_of, the_bay, under_way,
+  under_way_on_a_phone,
+}
 
 with test_tabs
 
@@ -233,13 +236,7 @@ test "the keys still work the boat after a button has been clicked" {
 }
 
 test "on a phone, the helm is in reach, and a finger steers until its touch is canceled" {
-  tab = open_blank_tab()
-  tab.add_touch_screen()
-  tab.resize(390, 800)
-  tab.visit("/")
-  tab.set_frame_rate(4)
-  tab.tap("Put to sea")
-  tab.tap("Cast off")
+  tab = under_way_on_a_phone()
   wear = tab.bounding_box("Wear round")
   expect wear.y + wear.height < 800.0 and not tab.overflows_horizontally(css("html"))
 
@@ -276,11 +273,7 @@ test "on a small screen of any shape, every control is in view and clear of the 
 
 test "on a phone of any shape, the news of three landings is in sight, off the bay and all controls" {
   set_time_limit(300s)
-  tab = open_blank_tab()
-  tab.add_touch_screen()
-  tab.resize(320, 568)
-  tab.visit("/")
-  tab.set_frame_rate(4)
+  tab = on_a_phone(width: 320, height: 568)
   tab.type("Evening", "7")
   tab.tap("Put to sea")
   tab.tap("Cast off")
@@ -306,10 +299,7 @@ test "on a phone of any shape, the news of three landings is in sight, off the b
 }
 
 test "the longest evening number still leaves room for that news under the helm" {
-  tab = open_blank_tab()
-  tab.add_touch_screen()
-  tab.resize(320, 568)
-  tab.visit("/")
+  tab = on_a_phone(width: 320, height: 568)
   tab.type("Evening", "999999")
   tab.tap("Put to sea")
   wear = tab.bounding_box("Wear round")

@@ -1,11 +1,11 @@
-import test_tabs { BrowserTab, css, open_blank_tab, role, wait }
+import test_tabs { BrowserTab, becomes_true, css, open_blank_tab, role, wait }
 
 pub fn the_bay() -> Text { role(:img, "The bay") }
 
-// In this window, a pixel of the canvas is exactly one unit of the bay.
-pub fn another_tab() -> BrowserTab {
+// The first screen. In the usual window, a pixel of the canvas is exactly one unit of the bay.
+pub fn another_tab(width: Int = 1812, height: Int = 1000) -> BrowserTab {
   tab = open_blank_tab()
-  tab.resize(1812, 1000)
+  tab.resize(width, height)
   tab.visit("/")
   tab.set_frame_rate(4)
   tab
@@ -92,6 +92,12 @@ pub fn sail_home(tab: BrowserTab) {
   sail_nearly_home(tab)
   sail_for(tab, 750.0, 340.0, 43)
   wait(4s)
+}
+
+// Gives up, and waits for the closing chart.
+pub fn forfeit(tab: BrowserTab) {
+  for button in ["Pause", "Give up"] { tab.click(button) }
+  expect becomes_true(20s, () => tab.is_visible("Still at sea"))
 }
 
 // The first loading of a week.

@@ -1,7 +1,8 @@
 // A week, played through the page.
 import test_tabs { BrowserTab, becomes_true, css, wait }
 import ./helpers {
-  another_tab, at_the_quay, column_of, load, sail_for, sail_nearly_home, text_of, week_text,
+  another_tab, at_the_quay, column_of, forfeit, load, sail_for, sail_nearly_home, text_of,
+  week_text,
 }
 
 with test_tabs
@@ -22,12 +23,6 @@ fn land_first(tab: BrowserTab) {
   expect becomes_true(1s, () => tab.is_visible("The other boats are coming in…"))
   expect text_of(tab, ".order s") == "29,000|18,000|25,000|16,000"
   expect text_of(tab, "#spells") == "2 spells left"
-}
-
-fn forfeit(tab: BrowserTab) {
-  tab.click("Pause")
-  tab.click("Give up")
-  expect becomes_true(30s, () => tab.is_visible("Still at sea"))
 }
 
 test "two kingfish and two tuna fill four orders, and every boat's cost and purse are shown" {

@@ -1,5 +1,5 @@
-import test_tabs { BrowserTab, TestColor, becomes_true, css }
-import ../helpers { at_the_quay, load, under_way }
+import test_tabs { BrowserTab, TestColor, css }
+import ../helpers { at_the_quay, forfeit, load, under_way }
 import ../rules/boat { Helm }
 import ../rules/crew { Crew }
 import ../rules/wind { Wind }
@@ -66,9 +66,7 @@ fn shade_for(depth: F64) -> Text? {
 test "at any time on the chart, its arrows, its shallows and its boats are as they really were" {
   set_time_limit(240s)
   tab = under_way()
-  tab.click("Pause")
-  tab.click("Give up")
-  expect becomes_true(20s, () => tab.is_visible("Still at sea"))
+  forfeit(tab)
   pixels_per_unit = tab.bounding_box(css("#chart")).width / 1500.0
   var reader = Reader { tab, pixels_per_unit, truth: Race(Evening(1)) }
   grid = List.filled_by(15 * 8, i => at(F64(50 + 100 * (i % 15)), F64(360 + 84 * (i / 15))))
@@ -103,8 +101,8 @@ test "water that's 0.72 m deep is among the chart's shallows with six baskets, b
     each(("tuna tuna", "#dde8dc"), ("tuna tuna octopus octopus snapper snapper", "#b2d4d2"))
   tab = at_the_quay()
   load(tab, baskets)
-  for button in ["Cast off", "Pause", "Give up"] { tab.click(button) }
-  expect becomes_true(20s, () => tab.is_visible("Still at sea"))
+  tab.click("Cast off")
+  forfeit(tab)
   pixels_per_unit = tab.bounding_box(css("#chart")).width / 1500.0
   var reader = Reader { tab, pixels_per_unit, truth: Race(Evening(1)) }
   reader.wind_to(20)

@@ -1,6 +1,5 @@
 import test_tabs { TestColor, wait }
 import ../helpers { at_the_quay, load, the_bay }
-import ../rules/crew { player }
 import ../rules/evening { Evening }
 import ../rules/geometry { toward }
 import ../rules/market { Fish }
@@ -130,18 +129,16 @@ test "on a phone, where the picture follows the boat, the ground stays in its pl
   set_time_limit(240s)
   var lookout = Lookout(1, window: (390, 800))
   lookout.pause_at(15)
-  box = lookout.tab.bounding_box(the_bay())
-  lens = camera.following(at(box.width, box.height), lookout.truth.entrant(player).boat.place)
-  expect lens.corner.x > 300.0
+  expect lookout.lens().corner.x > 300.0
 
   // A pixel is nearly two units here.
   marked = sightings.marker_boxes(lookout)
   var checked = 0
   for edge in sand_edges(lookout) {
-    pixels = [-3.0, 3.0].map(
-      units => (edge.place + edge.seaward * units - lens.corner) * lens.pixels_per_unit
-    )
-    if not pixels.all(pixel => 0.0 < pixel.x < box.width and 0.0 < pixel.y < box.height) {
+    pixels = [-3.0, 3.0].map(units => lookout.pixel_of(edge.place + edge.seaward * units))
+    if not pixels.all(
+      pixel => 0.0 < pixel.x < lookout.canvas.x and 0.0 < pixel.y < lookout.canvas.y
+    ) {
       continue
     }
 
@@ -149,7 +146,7 @@ test "on a phone, where the picture follows the boat, the ground stays in its pl
       continue
     }
 
-    colors = pixels.map(pixel => lookout.tab.color_at(the_bay(), pixel.x, pixel.y))
+    colors = [-3.0, 3.0].map(units => color_off(lookout, edge, units))
     expect colors.map(color => color.r > color.g) == [true, false]
     checked += 1
   }

@@ -131,8 +131,7 @@ test "a lone tap loads one basket, and a finger on the loading's picture never s
 }
 
 fn on_a_laptop() -> BrowserTab {
-  tab = another_tab()
-  tab.resize(1366, 768)
+  tab = another_tab(width: 1366, height: 768)
   for button in ["Put to sea", "Cast off"] { tab.click(button) }
   tab
 }

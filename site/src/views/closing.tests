@@ -1,5 +1,7 @@
 import test_tabs { BrowserTab, becomes_true, css, open_tab, wait }
-import ../helpers { another_tab, column_of, sail_home, sail_nearly_home, text_of, under_way }
+import ../helpers {
+  another_tab, column_of, forfeit, sail_home, sail_nearly_home, text_of, under_way,
+}
 
 with test_tabs
 
@@ -57,9 +59,7 @@ test "a player who runs aground and gives up sells nothing, and can try the same
   tab = under_way()
   wait(30s)
   expect tab.is_visible("We're aground! Steer for darker water.")
-  tab.click("Pause")
-  tab.click("Give up")
-  expect becomes_true(20s, () => tab.is_visible("Still at sea"))
+  forfeit(tab)
   expect column_of(tab, 1) == "Bahati|Nyota|Subira|Upepo (you)"
   expect column_of(tab, 2) == "18:52|18:54|18:57|At sea"
   expect column_of(tab, 6) == "106,000|74,000|43,000|0"
@@ -75,8 +75,8 @@ test "a replay can be stopped and begun again, and evening 1 follows 999,999" {
   set_time_limit(300s)
   tab = another_tab()
   tab.type("Evening", "999999")
-  for button in ["Put to sea", "Cast off", "Pause", "Give up"] { tab.click(button) }
-  expect becomes_true(30s, () => tab.is_visible("Still at sea"))
+  for button in ["Put to sea", "Cast off"] { tab.click(button) }
+  forfeit(tab)
   expect column_of(tab, 1) == "Bahati|Nyota|Subira|Upepo (you)"
   expect column_of(tab, 2) == "19:12|19:16|19:18|At sea"
   expect column_of(tab, 6) == "99,000|72,000|46,000|0"
@@ -102,10 +102,9 @@ fn give_up_at_the_ring(tab: BrowserTab) {
   sail_nearly_home(tab)
   wait(750ms)
   expect text_of(tab, "[role=timer]") == "18:44"
-  tab.click("Pause")
-  tab.click("Give up")
-  expect becomes_true(20s, () => tab.is_visible("Sail it again"))
-  expect text_of(tab, "h1") == "Still at sea" and tab.count(css(".receipt")) == 0
+  forfeit(tab)
+  expect text_of(tab, "h1") == "Still at sea" and tab.is_visible("Sail it again")
+  expect tab.count(css(".receipt")) == 0
   expect text_of(tab, "#margin") == "Your catch never reached the market."
   expect column_of(tab, 1) == "Bahati|Nyota|Subira|Upepo (you)"
   expect column_of(tab, 2) == "18:52|18:54|18:57|At sea"

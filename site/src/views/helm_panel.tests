@@ -1,8 +1,8 @@
 // Rowing, through the page.
-import test_tabs { BrowserTab, becomes_true, css, wait }
+import test_tabs { BrowserTab, css, wait }
 import ../helpers {
-  at_the_quay, at_the_start, ease_until_17_40, is_rowing, load, mate, reading, sail_until, spells,
-  text_of, the_bay, under_way, under_way_on_a_phone,
+  at_the_quay, at_the_start, ease_until_17_40, forfeit, is_rowing, load, mate, reading, sail_until,
+  spells, text_of, the_bay, under_way, under_way_on_a_phone,
 }
 
 with test_tabs
@@ -125,8 +125,7 @@ test "six baskets row as fast, for no money, and the week's next evening has two
   ease_until_17_40(tab)
   tab.press("r")
   expect_spell_to_end_at(tab, "17:44")
-  for button in ["Pause", "Give up"] { tab.click(button) }
-  expect becomes_true(30s, () => tab.is_visible("Still at sea"))
+  forfeit(tab)
   expect text_of(tab, "#purse") == "Your load cost 30,000, and your purse now has 0."
 
   tab.click("Next evening")

@@ -1,5 +1,5 @@
-import test_tabs { BrowserTab, css, open_blank_tab, wait }
-import ../helpers { at_the_quay, load, text_of, the_bay }
+import test_tabs { BrowserTab, css, wait }
+import ../helpers { another_tab, at_the_quay, load, on_a_phone, text_of, the_bay }
 
 with test_tabs
 
@@ -60,10 +60,7 @@ test "a reload before casting off costs nothing, and offers the same evening" {
 }
 
 test "a week can be started, loaded and cast off by the keyboard alone" {
-  tab = open_blank_tab()
-  tab.resize(568, 320)
-  tab.visit("/")
-  tab.set_frame_rate(4)
+  tab = another_tab(width: 568, height: 320)
   for key in ["tab", "enter", "tab"] { tab.press(key) }
   expect tab.is_focused("Menu")
   for fish in Fish.all {
@@ -85,11 +82,7 @@ test "a week can be started, loaded and cast off by the keyboard alone" {
 test "on a phone, the cost and any refusal stay in view, and casting off brings back the bay" {
   set_time_limit(120s)
   (width, height) = each((320, 568), (390, 800), (568, 320))
-  tab = open_blank_tab()
-  tab.add_touch_screen()
-  tab.resize(width, height)
-  tab.visit("/")
-  tab.set_frame_rate(4)
+  tab = on_a_phone(width: width, height: height)
   tab.tap("Sail a week")
   expect tab.bounding_box(the_bay()).y == 0.0
   for _ in 0..3 { tab.tap("More snapper") }

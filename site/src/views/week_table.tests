@@ -1,5 +1,5 @@
-import test_tabs { css, open_blank_tab, open_tab }
-import ../helpers { column_of, text_of, week_text }
+import test_tabs { css, open_tab }
+import ../helpers { column_of, on_a_phone, text_of, week_text }
 
 with test_tabs
 
@@ -25,10 +25,7 @@ test "the week's table is ranked by purse, and equal purses share a place" {
 test "on a phone, the table opens with every place, purse and evening in view, and none overlaps" {
   set_time_limit(120s)
   (width, height) = each((390, 800), (320, 568), (568, 320))
-  tab = open_blank_tab()
-  tab.add_touch_screen()
-  tab.resize(width, height)
-  tab.visit("/")
+  tab = on_a_phone(width: width, height: height)
 
   // These give the longest headline, and figures as wide as any can be.
   sales = List.filled(5, [130, 130, 140, 6])
