@@ -2,7 +2,8 @@
 import random
 import test_tabs { BrowserTab, css, wait }
 import ../helpers {
-  another_tab, on_a_phone, reading, sail_until, text_of, the_bay, under_way_on_a_phone,
+  another_tab, at_the_start, on_a_phone, reading, sail_until, text_of, the_bay, under_way,
+  under_way_on_a_phone,
 }
 
 with test_tabs
@@ -169,4 +170,40 @@ test "a laptop has room for the whole bay, so it isn't offered" {
   tab = on_a_laptop()
   wait(500ms)
   expect not tab.is_visible(whole_bay)
+}
+
+test "a press on the water before the start doesn't send the boat off the course that's shown" {
+  tab = at_the_start()
+  tab.point_at(the_bay(), 1450.0, 700.0)
+  tab.pointer_down()
+  tab.pointer_up()
+  tab.click("Cast off")
+  wait(3s)
+  expect reading(tab, "off-wind").is_near(101.0, 5.0)
+}
+
+test "steered at the wind by the pointer, the boat stops and the mate says why" {
+  tab = under_way()
+  tab.point_at(the_bay(), 1305.0, 985.0)
+  tab.pointer_down()
+  tab.pointer_up()
+
+  // A pointer that's only passing over the water doesn't steer.
+  tab.point_at(the_bay(), 700.0, 400.0)
+  wait(7s)
+  expect reading(tab, "off-wind") < 10.0 and text_of(tab, "#speed") == "0.0 kn"
+  expect tab.is_visible("Too near the wind! Steer out of the red wedge.")
+}
+
+test "on a phone, the helm is in reach, and a finger steers until its touch is canceled" {
+  tab = under_way_on_a_phone()
+  wear = tab.bounding_box("Wear round")
+  expect wear.y + wear.height < 800.0 and not tab.overflows_horizontally(css("html"))
+
+  // The touch is a boat's length to the left. If it stuck, the boat would circle there.
+  tab.tap("Show the whole bay")
+  tab.finger_down(the_bay(), 340.0, 523.0)
+  tab.cancel_touch()
+  wait(7s)
+  expect reading(tab, "off-wind").is_near(58.0, 6.0) and reading(tab, "speed") > 3.0
 }

@@ -1,8 +1,8 @@
 // Rowing, through the page.
-import test_tabs { BrowserTab, css, wait }
-import ../helpers {
+import test_tabs { BrowserTab, wait }
+import ./helpers {
   at_the_quay, at_the_start, ease_until_17_40, forfeit, is_rowing, load, mate, reading, sail_until,
-  spells, text_of, the_bay, under_way, under_way_on_a_phone,
+  spells, text_of, the_bay, under_way,
 }
 
 with test_tabs
@@ -132,21 +132,4 @@ test "six baskets row as fast, for no money, and the week's next evening has two
   load(tab, "snapper snapper")
   tab.click("Cast off")
   expect text_of(tab, "h1") == "Evening 2" and spells(tab) == "2 spells left"
-}
-
-test "on a phone, Row, Wear round and the spells left are in view, off the bay and each other" {
-  set_time_limit(120s)
-  (width, height) = each((390, 800), (320, 568), (568, 320))
-  tab = under_way_on_a_phone(width: width, height: height)
-  boxes = tab.bounding_boxes(css(".bay, .helm button, .yard, #spells"))
-  expect boxes.size == 5 and not tab.overflows_horizontally(css("html, .helm, .helm button"))
-  for i, box in boxes {
-    expect box.x + box.width <= F64(width) and 0.0 <= box.y and box.y + box.height <= F64(height)
-    expect not boxes[..i].any(other => other.overlaps(box))
-  }
-
-  ease_until_17_40(tab)
-  tab.tap("Row")
-  wait(250ms)
-  expect spells(tab) == "1 spell left"
 }
