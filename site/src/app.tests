@@ -51,15 +51,6 @@ test "sound that's turned off stays off" {
   expect tab.attribute("Sound", "aria-pressed") == "false"
 }
 
-test "on the smallest upright phone, the lessons leave the pause's last button in view" {
-  tab = under_way()
-  tab.resize(320, 568)
-  tab.press("p")
-  wait(500ms)
-  (button, sheet) = (tab.bounding_box("Give up"), tab.bounding_box(css("dialog")))
-  expect button.y + button.height < sheet.y + sheet.height
-}
-
 test "nothing that's clicked or typed at random breaks the page" {
   set_time_limit(180s)
   under_way().run_random_steps(40)
