@@ -3,8 +3,15 @@ import ../rules/geometry { turn }
 import ../rules/wind { Wind }
 import ./camera
 
-// The page's layout in a window, with the mate at the most wordy, and some landings in the news.
-fn screen_in(window: (F64, F64), boat: Vector, is_whole_bay: Bool, landings: Int) -> Screen {
+// A window's picture, with the mate at the most wordy, and some landings in the news. On a phone
+// this is harder than the real page, on purpose: it lays the news over the bay, where the page puts
+// it in a strip under the helm. sightings.tests reads the markers in the real layout.
+fn crowded_screen_in(
+  window: (F64, F64),
+  boat: Vector,
+  is_whole_bay: Bool,
+  landings: Int,
+) -> Screen {
   (width, height) = window
   toasts = if height <= 600.0 { min(landings, 2) } else { landings }
   is_upright = width <= height
@@ -62,7 +69,7 @@ test "wherever the boat is, there's room for a marker for each plume that isn't 
   boat = at(F64(x), F64(y))
   seen = all_ten_lit(number, minute, boat)
   for window in windows {
-    screen = screen_in(window, boat, is_whole_bay, landings)
+    screen = crowded_screen_in(window, boat, is_whole_bay, landings)
     placed = arrange(seen, screen)
     expect placed.map(marker => marker.plume)
       == seen.plumes.filter(plume => not screen.shows(plume))
@@ -78,7 +85,7 @@ test "on a phone of the usual size, a marker is toward its grill, by the edge or
 ) {
   set_time_limit(120s)
   boat = at(F64(x), F64(y))
-  screen = screen_in(each((390.0, 800.0), (800.0, 390.0)), boat, false, 0)
+  screen = crowded_screen_in(each((390.0, 800.0), (800.0, 390.0)), boat, false, 0)
   center = screen.size / 2.0
   for marker in arrange(all_ten_lit(number, minute, boat), screen) {
     place = room.middle(marker.box)
