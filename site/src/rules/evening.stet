@@ -1,5 +1,6 @@
 // Everything that's settled before the boats set off. An evening's number decides all of it, so
 // the same evening can be sailed again.
+import json
 import random { Rng }
 import ./bay
 import ./crew { Crew }
@@ -10,7 +11,19 @@ import ./weather { Weather }
 
 pub type EveningNumber = Int where 1 <= it <= 999_999, "Choose an evening from 1 to 999,999."
 
-pub fn after(number: Int) -> EveningNumber { EveningNumber.of(number + 1) else 1 }
+// That type's own message. A `where` can't name a constant, so the build gets the words by having a
+// number refused.
+pub const number_advice = refusal_of("0")
+
+fn refusal_of(number: Str) -> Text {
+  _ = json.decode<EveningNumber>(number) catch e { return "{e.reason}" }
+  panic("that's an evening's number")
+}
+
+// The evening that comes this many days later. 1 follows 999,999.
+pub fn after(number: Int, days: Size = 1) -> EveningNumber { (number - 1 + days) % 999_999 + 1 }
+
+expect after(1) == 2 and after(999_999) == 1 and after(999_998, days: 4) == 3
 
 pub data Entry { crew: Crew, start: Vector, hold: List<Fish> }
 

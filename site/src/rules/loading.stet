@@ -19,7 +19,7 @@ pub fn cost(purse: Size, baskets: Size) -> Int {
   if is_poor(purse) { purse } else { baskets * basket_price }
 }
 
-fn count_of(hold: [Fish], fish: Fish) -> Size { hold.count(held => held == fish) }
+pub fn count_of(hold: [Fish], fish: Fish) -> Size { hold.count(held => held == fish) }
 
 pub spec fn is_allowed(hold: [Fish], kinds: [Fish], purse: Int) -> Bool {
   2 <= hold.size <= 6

@@ -66,7 +66,7 @@ pub fn Week.number_on(self, day: Size) -> EveningNumber {
     result == @first + day - (if @first + day > 999_999 { 999_999 } else { 0 })
   }
 
-  (@first - 1 + day) % 999_999 + 1
+  evening.after(@first, days: day)
 }
 
 // The first evening that has no result, with the catch that it has when it's sailed by itself.

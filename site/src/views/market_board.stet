@@ -2,6 +2,7 @@
 import ../game
 import ../rules/clock
 import ../rules/crew { Crew, player }
+import ../rules/loading
 import ../rules/market { Fish, Order }
 
 // `kinds` are the fish that the player has, or could load, and `lacking` is said of the others.
@@ -46,7 +47,7 @@ view FishOrders(fish: Fish, lack: Str?, children: view()) {
 }
 
 view Tally(sailors: Crew, fish: Fish) {
-  live baskets = game.tonight.entrant(sailors).hold.count(held => held == fish)
+  live baskets = loading.count_of(game.tonight.entrant(sailors).hold, fish)
   live words = "{sailors.title}: {@baskets.with_noun("basket", "baskets")}"
 
   <span

@@ -67,7 +67,7 @@ pub view Quay(week: Week) {
             <button class="icon" aria-label="Less {fish.name}" on.click={remove(fish)}>
               <Icon name={icons.minus}/>
             </button>
-            <output aria-label="Baskets of {fish.name}">{@hold.count(held => held == fish)}</output>
+            <output aria-label="Baskets of {fish.name}">{loading.count_of(@hold, fish)}</output>
             <button class="icon" aria-label="More {fish.name}" on.click={add(fish)}>
               <Icon name={icons.plus}/>
             </button>
@@ -117,7 +117,7 @@ view RivalsLoads() {
 fn listed(baskets: [Fish]) -> Text {
   Fish.all
     .filter(fish => baskets.has(fish))
-    .map(fish => "{baskets.count(held => held == fish)}\u{a0}{fish.name}")
+    .map(fish => "{loading.count_of(baskets, fish)}\u{a0}{fish.name}")
     .join(", ")
 }
 

@@ -100,7 +100,7 @@ view EveningChooser() {
   if @chosen is some(number) {
     <Best number={number}/>
   } else {
-    <p class="refusal" id="best" role="alert">"Choose an evening from 1 to 999,999."</p>
+    <p class="refusal" id="best" role="alert">{evening.number_advice}</p>
   }
 }
 
