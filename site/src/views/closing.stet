@@ -8,10 +8,10 @@ import ../rules/evening
 import ../rules/standings { Standing }
 import ../rules/week { Week, days }
 import ../this_week
+import ./best { Best }
+import ./boat_name { BoatName }
 import ./chart_view { Chart }
-import ./market_board { BoatName }
 import ./save_trouble { SaveTrouble }
-import ./title { Best }
 
 table headline(rank: Int) -> Str {
   1    => "First to the grills!"

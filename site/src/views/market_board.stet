@@ -1,7 +1,7 @@
 // The cooks' orders, and who has filled them so far.
 import ../game
 import ../rules/clock
-import ../rules/crew { Crew, player }
+import ../rules/crew { Crew }
 import ../rules/loading
 import ../rules/market { Fish, Order }
 
@@ -71,20 +71,4 @@ view Ticket(order: Order) {
       <small>{order.cook}</small>
     }
   </div>
-}
-
-pub view BoatName(sailors: Crew) {
-  <span>
-    <Dot sailors={sailors}/>" {sailors.title}" if sailors == player { " (you)" }
-  </span>
-}
-
-pub view Dot(sailors: Crew) {
-  <span
-    class="dot"
-    role="img"
-    aria-label={sailors.title}
-    title={sailors.title}
-    style.background-color={sailors.color}
-  ></span>
 }

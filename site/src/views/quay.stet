@@ -10,7 +10,8 @@ import ../rules/week { Week, days }
 import ../rules/weight
 import ../this_week
 import ./bay_view { Bay }
-import ./market_board { BoatName, Dot, MarketBoard }
+import ./boat_name { BoatName, Dot }
+import ./market_board { MarketBoard }
 import ./save_trouble { SaveTrouble }
 
 live hold = game.tonight.entrant(player).hold

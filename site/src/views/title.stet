@@ -17,6 +17,7 @@ import ../rules/boat { Helm }
 import ../rules/week { Week, days }
 import ../saved_week
 import ../this_week
+import ./best { Best }
 import ./help { Lessons }
 import ./save_trouble { SaveTrouble }
 
@@ -141,14 +142,4 @@ view KeptWeek(kept: Week) {
       </p>
     }
   </div>
-}
-
-pub view Best(number: Int) {
-  <p class="hint" id="best">
-    if records.best_on(number) is some(best) {
-      "Your best on this evening: home at {clock.time_of_day(best.tick)}, for {best.takings.with_commas()} shillings."
-    } else {
-      "Each evening has its own wind and tide, the same for everyone."
-    }
-  </p>
 }

@@ -6,7 +6,7 @@ import ../game
 import ../rules/crew { Crew, player }
 import ../rules/placings { Placing }
 import ../rules/week { Week, days }
-import ./market_board { BoatName }
+import ./boat_name { BoatName }
 import ./save_trouble { SaveTrouble }
 
 table headline(place: Int, is_shared: Bool) -> Str {
