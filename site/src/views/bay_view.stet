@@ -4,8 +4,8 @@ import icons { Icon }
 import page { Rect }
 import ../controls
 import ../game
-import ../picture/backdrop { Backdrop }
 import ../picture/camera { Camera }
+import ../picture/easel { Easel }
 import ../picture/markers { Screen }
 import ../picture/marks
 import ../picture/paint
@@ -57,16 +57,12 @@ fn covers() -> List<Rect> {
 }
 
 fn animate(canvas: HTMLCanvasElement) {
-  var scenery = Backdrop()
+  var picture = Easel(canvas)
   loop {
-    seconds = await scene.next_frame()
-    size = paint.size_of(canvas)
+    size = await picture.next_frame()
     @is_cramped = camera.is_cramped(size)
     steer(size)
-    sharpness = paint.sharpness()
-    pen = paint.pen_for(canvas, lens(size), sharpness) else return
-    scenery.draw(pen, lens(size), sharpness, game.tonight)
-    scene.draw(pen, game.tonight, seconds)
+    pen = picture.draw(lens(size), game.tonight) else return
     if game.is_sailing {
       marks.draw_rehearsal(
         pen,
@@ -80,7 +76,7 @@ fn animate(canvas: HTMLCanvasElement) {
     }
 
     screen = Screen { size, lens: lens(size), covers: covers() }
-    scene.draw_markers(pen, game.tonight, screen, sharpness)
+    scene.draw_markers(pen, game.tonight, screen, paint.sharpness())
   }
 }
 

@@ -2,10 +2,8 @@
 import browser
 import widgets/dialog
 import ../game
-import ../picture/backdrop { Backdrop }
 import ../picture/camera
-import ../picture/paint
-import ../picture/scene
+import ../picture/easel { Easel }
 import ../records
 import ../rules/bay
 import ../rules/clock
@@ -35,13 +33,10 @@ fn posed_race() -> Race {
 
 fn animate(canvas: HTMLCanvasElement) {
   posed = posed_race()
-  var scenery = Backdrop()
+  var poster = Easel(canvas)
   loop {
-    seconds = await scene.next_frame()
-    lens = camera.on_the_town(paint.size_of(canvas))
-    pen = paint.pen_for(canvas, lens, paint.sharpness()) else return
-    scenery.draw(pen, lens, paint.sharpness(), posed)
-    scene.draw(pen, posed, seconds, has_marks: false)
+    size = await poster.next_frame()
+    _ = poster.draw(camera.on_the_town(size), posed, has_marks: false) else return
   }
 }
 
